@@ -1,0 +1,34 @@
+import ./samples { layout }
+
+fn after(start: Str, operation: Operation) -> Heap {
+  var heap = Heap(layout(start))
+  _ = apply(edit heap, operation)
+  heap
+}
+
+test "malloc counts both tags, and then pads" {
+  expect after("f48", :malloc(2)) == Heap(layout("u4 f44"))
+  expect after("f48", :malloc(3)) == Heap(layout("u8 f40"))
+  expect after("f48", :malloc(20)) == Heap(layout("u24 f24"))
+}
+
+test "malloc splits the first free block that's large enough" {
+  expect after("f4 u16 f12 u4 f8 u4", :malloc(6)) == Heap(layout("f4 u16 u8 f4 u4 f8 u4"))
+}
+
+test "malloc takes all of an exact fit, and changes nothing if there's no room" {
+  expect after("u40 f8", :malloc(6)) == Heap(layout("u40 u8"))
+  expect after("u40 f8", :malloc(7)) == Heap(layout("u40 f8"))
+}
+
+test "free merges with each free neighbor, and erases the tags between" {
+  expect after("u8 u12 u28", :free(9)) == Heap(layout("u8 f12 u28"))
+  expect after("u8 u12 f28", :free(9)) == Heap(layout("u8 f40"))
+  expect after("f8 u12 u28", :free(9)) == Heap(layout("f20 u28"))
+  expect after("f8 u12 f28", :free(9)) == Heap(layout("f48"))
+}
+
+test "free doesn't merge around the heap's ends" {
+  expect after("u4 u40 f4", :free(1)) == Heap(layout("f4 u40 f4"))
+  expect after("f4 u40 u4", :free(45)) == Heap(layout("f4 u40 f4"))
+}
