@@ -1,8 +1,8 @@
 import ./samples { layout }
 
-fn after(start: Str, operation: Operation) -> Heap {
+fn after(start: Str, operation: Operation, mistake: Mistake? = none) -> Heap {
   var heap = Heap(layout(start))
-  _ = apply(edit heap, operation)
+  _ = apply(edit heap, operation, mistake)
   heap
 }
 
@@ -31,4 +31,25 @@ test "free merges with each free neighbor, and erases the tags between" {
 test "free doesn't merge around the heap's ends" {
   expect after("u4 u40 f4", :free(1)) == Heap(layout("f4 u40 f4"))
   expect after("f4 u40 u4", :free(45)) == Heap(layout("f4 u40 f4"))
+}
+
+test "each mistake about malloc" {
+  expect after("f48", :malloc(5), :no_padding) == Heap(layout("u7 f41"))
+  expect after("f48", :malloc(5), :pad_first) == Heap(layout("u10 f38"))
+  expect after("f48", :malloc(7), :one_tag) == Heap(layout("u8 f40"))
+  expect after("f48", :malloc(8), :one_tag) == Heap(layout("u12 f36"))
+  expect after("f48", :malloc(8), :no_tags) == Heap(layout("u8 f40"))
+  expect after("f48", :malloc(8), :no_split) == Heap(layout("u48"))
+  expect after("f24 u4 f8 u4 f8", :malloc(6), :best_fit) == Heap(layout("f24 u4 u8 u4 f8"))
+}
+
+test "an unpadded block keeps a remainder that's too small to split off" {
+  expect after("f8 u40", :malloc(each(3..=5)), :no_padding) == Heap(layout("u8 u40"))
+}
+
+test "each mistake about free" {
+  expect after("f4 u4 f40", :free(5), :no_merge_next) == Heap(layout("f8 f40"))
+  expect after("f4 u4 f40", :free(5), :no_merge_previous) == Heap(layout("f4 f44"))
+  expect after("f4 u4 f40", :free(5), :no_merge) == Heap(layout("f4 f4 f40"))
+  expect after("f4 u4 f40", :free(5), :stale_tags).bytes[..9] == [48, 0, 0, 4, 44, 0, 0, 4, 40]
 }
