@@ -1,4 +1,6 @@
-// Heaps for the tests to start from.
+// Heaps and exercises for the tests to start from.
+import ./allocator { Operation }
+import ./exercise { Exercise }
 import ./heap { Block }
 
 // Lays blocks end to end. "u8 f40" is 8 bytes in use, and then 40 free.
@@ -11,4 +13,8 @@ pub fn layout(text: Str) -> List<Block> {
   }
 
   blocks
+}
+
+pub fn sample(blocks: Str, take operations: List<Operation>) -> Exercise {
+  Exercise.from_blocks(layout(blocks), operations) else panic("the sample isn't an exercise")
 }

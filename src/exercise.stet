@@ -1,0 +1,53 @@
+// An exercise: a heap, and some operations to do on it.
+import ./allocator { Operation }
+import ./heap { Block, Heap, Image, alignment, fills_heap }
+import ./mistakes { Mistake }
+
+pub type Exercise { pub readonly start: Heap, pub readonly operations: List<Operation> }
+
+// Returns whether the right allocator could have left these blocks.
+fn is_tidy(blocks: [Block]) -> Bool {
+  for index in 1..blocks.size {
+    if not blocks[index - 1].is_used and not blocks[index].is_used { return false }
+  }
+
+  fills_heap(blocks) and blocks.all(block => block.size % alignment == 0)
+}
+
+// Only a block that's in use at the start may be freed, and only once. No mistake moves such a
+// block, so its pointer is good under every allocator.
+fn frees_are_valid(blocks: [Block], operations: [Operation]) -> Bool {
+  for index, operation in operations {
+    :free(pointer) = operation else continue
+    is_live = blocks.any(block => block.is_used and block.pointer() == pointer)
+    if not is_live or operations[..index].has(operation) { return false }
+  }
+
+  true
+}
+
+// Returns none if there's nothing to do, or if the printed rules wouldn't settle the answer.
+pub fn Exercise.from_blocks(blocks: [Block], take operations: List<Operation>) -> Exercise? {
+  if operations.is_empty() or not is_tidy(blocks) { return none }
+  if not frees_are_valid(blocks, operations) { return none }
+  Exercise { start: Heap(blocks), operations }
+}
+
+// Returns the bytes that an allocator with this mistake ends with. With none, it's the right
+// answer.
+pub fn Exercise.answer(self, mistake: Mistake?) -> Image {
+  var heap = @start
+  for operation in @operations { _ = allocator.apply(edit heap, operation, mistake) }
+  heap.bytes
+}
+
+// Returns whether the mistake gives an answer of its own, which neither the right allocator nor
+// any other mistake gives.
+pub fn Exercise.tests(self, mistake: Mistake) -> Bool {
+  claim result
+    == (@answer(mistake) != @answer(none)
+      and every other: Mistake { other == mistake or @answer(other) != @answer(mistake) })
+
+  answer = @answer(mistake)
+  answer != @answer(none) and Mistake.all.all(other => other == mistake or @answer(other) != answer)
+}
