@@ -1,4 +1,5 @@
-import ./samples { layout, sample }
+import ./model { Span }
+import ./samples { Recipe, layout, sample }
 
 fn is_refused(blocks: Str, take operations: List<Operation>) -> Bool {
   Exercise.from_blocks(layout(blocks), operations) is none
@@ -34,4 +35,64 @@ test "a mistake isn't tested if another gives the same answer" {
   expect tested(sample("u8 f40", [:free(1)])) == [:stale_tags]
   expect tested(sample("f8 u8 f32", [:free(9)]))
     == [:no_merge_next, :no_merge_previous, :no_merge, :stale_tags]
+}
+
+fn spans_of(blocks: [Block]) -> List<Span> {
+  blocks.map(block => Span { size: block.size, is_used: block.is_used })
+}
+
+test "every allocator agrees with the model" (recipe: Recipe) {
+  exercise = recipe.exercise()
+  spans = spans_of(exercise.start.blocks())
+  expect exercise.answer(none) == model.answer(spans, exercise.operations, none)
+  for mistake in Mistake.all {
+    expect exercise.answer(mistake) == model.answer(spans, exercise.operations, mistake)
+  }
+}
+
+// Each operation leaves another tidy heap, with nothing in it but its tags. So by induction, trying
+// one operation on every tidy heap covers every longer run of the right allocator.
+fn check_each_operation(blocks: [Block]) {
+  var operations = List.filled_by(allocator.max_request, index => Operation.malloc(index + 1))
+  for block in blocks {
+    if block.is_used { operations.push(:free(block.pointer())) }
+  }
+
+  start = Heap(blocks)
+  spans = spans_of(blocks)
+  for operation in operations {
+    var heap = copy start
+    _ = allocator.apply(edit heap, operation, none)
+    expect heap.bytes == model.answer(spans, [operation], none)
+
+    left = heap.blocks()
+    expect is_tidy(left) and heap == Heap(left)
+  }
+}
+
+// Checks every tidy heap that begins with these blocks, and returns how many there are.
+fn check_heaps_from(edit blocks: List<Block>) -> Int {
+  start = blocks.sum(block => block.size)
+  if start == 48 {
+    check_each_operation(blocks)
+    return 1
+  }
+
+  var count = 0
+  for size in 4..=48 - start by 4 {
+    for is_used in [true, false] {
+      if not is_used and blocks.last()?.is_used == false { continue }
+      blocks.push(Block { start, size, is_used })
+      count += check_heaps_from(edit blocks)
+      _ = blocks.pop()
+    }
+  }
+
+  count
+}
+
+test "the right allocator follows the rules for every operation on every heap" {
+  set_time_limit(120s)
+  var blocks = List<Block>()
+  expect check_heaps_from(edit blocks) == 75_025  // For n units of 4 bytes, Fibonacci(2n + 1).
 }

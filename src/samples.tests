@@ -1,5 +1,5 @@
 // Heaps and exercises for the tests to start from.
-import ./allocator { Operation }
+import ./allocator { Operation, Request }
 import ./exercise { Exercise }
 import ./heap { Block }
 
@@ -17,4 +17,31 @@ pub fn layout(text: Str) -> List<Block> {
 
 pub fn sample(blocks: Str, take operations: List<Operation>) -> Exercise {
   Exercise.from_blocks(layout(blocks), operations) else panic("the sample isn't an exercise")
+}
+
+type Units = Int where 1 <= it <= 12
+type Draw = malloc(Request) | free(choice: u8)
+
+// Values for a test to generate. Every valid exercise comes from some recipe.
+pub type Recipe { blocks: List<(Units, Bool)>, first: Draw, rest: List<Draw> }
+
+pub fn Recipe.exercise(self) -> Exercise {
+  var blocks = List<Block>(), start = 0
+  for (units, wants_used) in @blocks + [(12, true)] {
+    if start == 48 { break }
+    size = min(units * 4, 48 - start)
+    blocks.push(Block { start, size, is_used: wants_used or blocks.last()?.is_used == false })
+    start += size
+  }
+
+  var live = blocks.filter(block => block.is_used), operations = List<Operation>()
+  for draw in [@first] + @rest {
+    operations.push(match draw {
+      :malloc(request) => :malloc(request)
+      :free(_) if live.is_empty() => :malloc(1)
+      :free(choice) => :free(live.remove(Int(choice) % live.size).pointer())
+    })
+  }
+
+  Exercise.from_blocks(blocks, operations) else panic("the recipe isn't an exercise")
 }

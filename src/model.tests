@@ -1,0 +1,73 @@
+// A plain model of the printed rules and the mistakes. It works on a list of sizes, never reads a
+// tag, and calls none of the real code.
+import ./allocator { Operation }
+import ./mistakes { Mistake }
+
+pub data Span { size: Int, is_used: Bool }
+
+type Model { spans: List<Span>, mistake: Mistake?, bytes: [u8; 48] = [0; 48] }
+
+fn Model.draw(edit self) {
+  if @mistake != :stale_tags { @bytes = [0; 48] }
+  var at = 0
+  for span in @spans {
+    tag = u8(span.size + if span.is_used { 128 } else { 0 })
+    @bytes[at] = tag
+    at += span.size
+    @bytes[at - 1] = tag
+  }
+}
+
+fn Model.malloc(edit self, request: Int) {
+  var size = request
+  if @mistake is not some(:no_tags | :pad_first) {
+    size += if @mistake == :one_tag { 1 } else { 2 }
+  }
+
+  while size % 4 != 0 and @mistake != :no_padding { size += 1 }
+  if @mistake == :pad_first { size += 2 }
+
+  var fits = @spans.filter(span => not span.is_used and span.size >= size)
+  if @mistake == :best_fit { fits.sort_by(span => span.size) }
+  chosen = fits.first() else return
+  index = @spans.find(chosen) else panic("it came from the list")
+
+  @spans[index].is_used = true
+  if chosen.size - size >= 4 and @mistake != :no_split {
+    @spans[index].size = size
+    @spans.insert(index + 1, Span { size: chosen.size - size, is_used: false })
+  }
+
+  @draw()
+}
+
+fn Model.join_if_free(edit self, low: Int) {
+  if low < 0 or low + 1 == @spans.size or @spans[low].is_used or @spans[low + 1].is_used { return }
+  high = @spans.remove(low + 1)
+  @spans[low].size += high.size
+  @draw()
+}
+
+fn Model.free(edit self, pointer: Int) {
+  var index = 0
+  while @spans[..index].sum(span => span.size) + 1 != pointer { index += 1 }
+  @spans[index].is_used = false
+  @draw()
+
+  if @mistake == :no_merge { return }
+  if @mistake != :no_merge_next { @join_if_free(index) }
+  if @mistake != :no_merge_previous { @join_if_free(index - 1) }
+}
+
+pub fn answer(take spans: List<Span>, operations: [Operation], mistake: Mistake?) -> [u8; 48] {
+  var model = Model { spans, mistake }
+  model.draw()
+  for operation in operations {
+    match operation {
+      :malloc(request) => model.malloc(request)
+      :free(pointer) => model.free(pointer)
+    }
+  }
+
+  model.bytes
+}
