@@ -1,0 +1,72 @@
+// Searches for a short exercise that separates some mistakes. It draws random candidates, and
+// allows another operation only after many shorter ones have failed.
+import random { Rng }
+import ./allocator { Operation }
+import ./exercise { Exercise }
+import ./heap { Block, alignment, heap_size }
+import ./mistakes { Mistake }
+
+const max_operations = 4
+const tries_per_length = 100_000
+
+// These keep the arithmetic easy, and give most heaps five or six blocks.
+const block_sizes: [Int] = [4, 4, 8, 8, 8, 12, 12, 16, 20]
+const largest_drawn_request = 14
+
+fn draw_blocks(edit rng: Rng) -> List<Block> {
+  var blocks = List<Block>(), start = 0, follows_free = false
+  blocks.reserve(heap_size / alignment)
+  while start < heap_size {
+    size = min(block_sizes[rng.below(block_sizes.size)], heap_size - start)
+    is_used = follows_free or rng.below(3) == 0
+    blocks.push(Block { start, size, is_used })
+    start += size
+    follows_free = not is_used
+  }
+
+  blocks
+}
+
+fn draw_exercise(edit rng: Rng, length: Int) -> Exercise {
+  blocks = draw_blocks(edit rng)
+  var live = blocks.filter(block => block.is_used), operations = List<Operation>()
+  for _ in 0..length {
+    if not live.is_empty() and rng.below(3) == 0 {
+      operations.push(:free(live.swap_remove(rng.below(live.size)).pointer()))
+    } else {
+      operations.push(:malloc(1 + rng.below(largest_drawn_request)))
+    }
+  }
+
+  Exercise.from_blocks(blocks, operations) else panic("a drawn exercise is always valid")
+}
+
+// Returns whether every malloc finds room, and the heap ends up changed. A student who met anything
+// else would suspect the sheet.
+fn runs_smoothly(exercise: Exercise, mistake: Mistake?) -> Bool {
+  var heap = copy exercise.start
+  for operation in exercise.operations {
+    if allocator.apply(edit heap, operation, mistake) is :allocated(_, none) { return false }
+  }
+
+  heap != exercise.start
+}
+
+// Returns none if the search gives up. The same arguments always give the same result.
+pub fn find_exercise(wanted: [Mistake], seed: u64) -> Exercise? {
+  claim if result is some(found) {
+    every mistake in wanted { found.tests(mistake) }
+  }
+
+  var rng = random.new(seed)
+  for length in 1..=max_operations {
+    for _ in 0..tries_per_length {
+      candidate = draw_exercise(edit rng, length)
+      is_suitable = runs_smoothly(candidate, none)
+        and wanted.all(mistake => runs_smoothly(candidate, mistake) and candidate.tests(mistake))
+      if is_suitable { return candidate }
+    }
+  }
+
+  none
+}

@@ -1,0 +1,52 @@
+import ./model { Span }
+import ./samples { sample }
+
+fn found(wanted: [Mistake], seed: u64) -> Exercise {
+  find_exercise(wanted, seed) else panic("the search gave up")
+}
+
+// Asks the model, and not the code that chose the exercise.
+fn expect_separates(exercise: Exercise, wanted: [Mistake]) {
+  spans = exercise.start.blocks().map(block => Span { size: block.size, is_used: block.is_used })
+  answers = Mistake.all.map(mistake => model.answer(spans, exercise.operations, mistake))
+  for mistake in wanted {
+    answer = answers[Int(mistake)]
+    expect answer != model.answer(spans, exercise.operations, none)
+    expect answers.count(other => other == answer) == 1
+  }
+}
+
+test "three operations separate all of the mistakes" {
+  exercise = found(Mistake.all, each(0, 1, u64.max_value()))
+  expect exercise.operations.size == 3
+  expect_separates(exercise, Mistake.all)
+}
+
+test "one operation is enough for most mistakes" {
+  mistake = each(Mistake.all)
+  exercise = found([mistake], 7)
+  expect_separates(exercise, [mistake])
+
+  // For any one request, counting one tag gives the same size as counting two, or none.
+  expect exercise.operations.size == if mistake == :one_tag { 2 } else { 1 }
+}
+
+test "it separates any two mistakes, or one that's named twice" {
+  set_time_limit(120s)
+  for index, first in Mistake.all {
+    for second in Mistake.all[index..] {
+      expect_separates(found([first, second], u64(index)), [first, second])
+    }
+  }
+}
+
+test "a seed repeats its exercise, and another gives a fresh one" {
+  expect found([:no_merge], 1) == found([:no_merge], 1)
+  expect found([:no_merge], 1) != found([:no_merge], 2)
+}
+
+test "an exercise mustn't run out of room, or end as it began" {
+  expect runs_smoothly(sample("f8 u40", [:malloc(5)]), none)
+  expect not runs_smoothly(sample("f8 u40", [:malloc(5), :free(9)]), :pad_first)
+  expect not runs_smoothly(sample("u8 u40", [:free(1), :malloc(5)]), none)
+}
