@@ -1,0 +1,93 @@
+// The code on a sheet, such as 012F-NK5B. It holds the whole exercise, so nothing has to be
+// saved, and a change to the search can't spoil the sheets that were handed out.
+//
+// Each character is a digit in base 32. There's one for each block, until the heap is full, then
+// one for each operation, and then two check digits.
+import ./allocator { Operation, max_request }
+import ./exercise { Exercise }
+import ./heap { Block, alignment, heap_size }
+
+// Crockford's alphabet, which leaves out the letters that are easily misread.
+const alphabet = "0123456789ABCDEFGHJKMNPQRSTVWXYZ"
+const base = 32
+const group_size = 4
+
+// The check digits make the whole number a multiple of this prime. Changing one digit, or swapping
+// two neighbors, can't leave it one.
+const modulus = 1021
+
+type Digit = Int where 0 <= it < base
+
+fn remainder(digits: [Digit]) -> Int {
+  var rest = 1  // Starting from 1 makes leading zeros count.
+  for digit in digits { rest = (rest * base + digit) % modulus }
+  rest
+}
+
+fn block_digit(block: Block) -> Digit {
+  (block.size / alignment - 1) * 2 + if block.is_used { 1 } else { 0 }
+}
+
+// Returns none if the block would run past the heap's end.
+fn digit_block(digit: Digit, start: Int) -> Block? {
+  size = (digit / 2 + 1) * alignment
+  if start + size > heap_size { none } else { Block { start, size, is_used: digit % 2 == 1 } }
+}
+
+fn operation_digit(operation: Operation) -> Digit {
+  match operation {
+    :malloc(request) => request - 1
+    :free(pointer) => max_request + pointer / alignment
+  }
+}
+
+fn digit_operation(digit: Digit) -> Operation {
+  if digit < max_request {
+    :malloc(digit + 1)
+  } else {
+    :free((digit - max_request) * alignment + 1)
+  }
+}
+
+fn spell(take digits: List<Digit>) -> Text {
+  check_value = (modulus - remainder(digits + [0, 0])) % modulus
+  digits.extend([check_value / base, check_value % base])
+
+  var code = ""
+  for index, digit in digits {
+    if index > 0 and index % group_size == 0 { code.push('-') }
+    code.push(alphabet[digit])
+  }
+
+  code
+}
+
+// Returns the digits before the check digits, or none if those are wrong.
+fn read_digits(code: Str) -> List<Digit>? {
+  plain = code.upper_ascii().replace("-", "").replace("O", "0").replace("I", "1").replace("L", "1")
+  var digits = List<Digit>()
+  for character in plain.bytes { digits.push(try alphabet.bytes.find(character)) }
+
+  if digits.size < 2 or remainder(digits) != 0 { return none }
+  digits.truncate(digits.size - 2)
+  digits
+}
+
+pub fn encode(exercise: Exercise) -> Text {
+  spell(exercise.start.blocks().map(block_digit) + exercise.operations.map(operation_digit))
+}
+
+pub fn decode(code: Str) -> Exercise? {
+  var blocks = List<Block>(), operations = List<Operation>(), end = 0
+  for digit in try read_digits(code) {
+    if end < heap_size {
+      block = try digit_block(digit, end)
+      blocks.push(block)
+      end = block.end()
+    } else {
+      operations.push(digit_operation(digit))
+    }
+  }
+
+  Exercise.from_blocks(blocks, operations)
+}
