@@ -1,0 +1,51 @@
+// These tests run the real main on a simulated machine.
+import server/scenarios { CommandResult, run_command }
+
+const example = "4503-4Q23-K8"
+const sheet_text: Str = embed "../test/expected/sheet.txt"
+
+fn with_tool(scene: fn()) { scenarios.run(main, autostart: false, scene) }
+
+fn code_on(page: Str) -> Str {
+  page.words().get(2) else panic("a page starts with its code")
+}
+
+test "show prints the rules, the bytes, the calls and room for an answer" with scenarios {
+  with_tool(() => {
+    expect run_command("show {example}") == CommandResult { stdout: sheet_text }
+  })
+}
+
+test "new tests what was asked for, and its code gives the same sheet" with scenarios {
+  with_tool(() => {
+    made = run_command("new --test best-fit -t no-split")
+    exercise = look_up(code_on(made.stdout))
+    expect exercise.tests(:best_fit) and exercise.tests(:no_split)
+    expect run_command("show {code_on(made.stdout)}") == made
+  })
+}
+
+test "new tests every mistake unless some are named" {
+  exercise = invent(NewOptions { wanted: [], seed: 5 })
+  expect Mistake.all.all(mistake => exercise.tests(mistake))
+}
+
+test "each listed mistake can be asked for by that name" with scenarios {
+  with_tool(() => {
+    listing = run_command("mistakes").stdout
+    expect listing.lines().size == 10
+    for index, line in listing.lines() {
+      expect cli.parse<Command>("heapquiz", ["new", "-t", line.cut(' ').0])
+        == :new(NewOptions { wanted: [Mistake.all[index]], seed: none })
+    }
+  })
+}
+
+test "a mistyped code is refused" with scenarios {
+  with_tool(() => {
+    expect run_command("show 4503-4Q32-K8") == CommandResult {
+      exit_code: 2,
+      stderr: "heapquiz: that isn't an exercise's code; compare it with the sheet\n",
+    }
+  })
+}
