@@ -1,0 +1,55 @@
+// Reads a student's answer. Each line is an address, a colon, and the bytes from there on, so an
+// answer can be the sheet's rows, a whole dump, or just the changes.
+import ./dump
+import ./heap { Image, heap_size }
+
+pub table Problem | message: LogLine {
+  no_address      | "expected two hex digits and a colon first, as in 0C: 88"
+  bad_byte        | "a byte is two hex digits, or __ if it doesn't change"
+  no_bytes        | "expected a byte after the colon"
+  past_end        | "this goes past the end of the heap"
+  given_twice     | "this covers an address that an earlier line did"
+}
+
+pub data BadLine { number: Int, problem: Problem }
+
+pub type Submission {
+  image: Image,
+  is_covered: [Bool; heap_size] = [false; heap_size],
+  line_count: Int = 0,
+}
+
+// Any byte that the answer doesn't give keeps its value in `start`.
+pub fn Submission.new(start: Image) -> Submission { Submission { image: start } }
+
+fn parse_byte(word: [u8]) -> u8? {
+  digits = word.strip_prefix("0x") else word.strip_prefix("0X") else word
+  if digits.size == 2 { u8.of(try digits.parse_digits(16)) } else { none }
+}
+
+fn Submission.add_row(edit self, row: [u8]) {
+  (address, some(cells)) = row.cut(':') else fail Problem.no_address
+  start = parse_byte(address.trim()) else fail Problem.no_address
+  if cells.is_empty() { fail Problem.no_bytes }
+
+  var at = Int(start)
+  for cell in cells.words() {
+    if at >= heap_size { fail Problem.past_end }
+    if @is_covered[at] { fail Problem.given_twice }
+    if cell != dump.blank.bytes { @image[at] = parse_byte(cell) else fail Problem.bad_byte }
+    @is_covered[at] = true
+    at += 1
+  }
+}
+
+pub fn Submission.add_line(edit self, line: [u8]) {
+  @line_count += 1
+  row = line.cut('#').0.trim()
+  if row.is_empty() or row.replace(" ", "") == dump.ruler.bytes.replace(" ", "") { return }
+  @add_row(row) catch problem { fail BadLine { number: @line_count, problem } }
+}
+
+// Returns none if no row was given, since an empty file isn't a claim that nothing changes.
+pub fn Submission.bytes(self) -> Image? {
+  if @is_covered.has(true) { @image } else { none }
+}
