@@ -24,12 +24,27 @@ fn cells(row: Int, cell: fn(Address) -> Text) -> Text {
   text
 }
 
-fn grid(cell: fn(Address) -> Text) -> Text {
+fn grid(cell: fn(Address) -> Text, is_marked: fn(Address) -> Bool) -> Text {
   var lines: List<Text> = ["         {ruler}"]
-  for row in 0..heap_size by row_size { lines.push("    {hex(row)}:{cells(row, cell)}") }
+  for row in 0..heap_size by row_size {
+    lines.push("    {hex(row)}:{cells(row, cell)}")
+    marks = cells(row, at => if is_marked(at) { "^^" } else { "  " })
+    if not marks.is_blank() { lines.push("       {marks.trim_end()}") }
+  }
+
   lines.join("\n")
 }
 
-pub fn rows(bytes: Image) -> Text { grid(at => hex(bytes[at])) }
+pub fn rows(bytes: Image) -> Text { marked_rows(bytes, bytes) }
 
-pub fn blank_rows() -> Text { grid(_ => blank) }
+// Puts ^^ under each byte that differs from `other`.
+pub fn marked_rows(bytes: Image, other: Image) -> Text {
+  grid(at => hex(bytes[at]), at => bytes[at] != other[at])
+}
+
+// Fills in the sheet's answer rows, leaving blank each byte that's as it was at the start.
+pub fn changed_rows(bytes: Image, start: Image) -> Text {
+  grid(at => if bytes[at] == start[at] { blank } else { hex(bytes[at]) }, _ => false)
+}
+
+pub fn blank_rows() -> Text { grid(_ => blank, _ => false) }

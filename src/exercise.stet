@@ -1,5 +1,5 @@
 // An exercise: a heap, and some operations to do on it.
-import ./allocator { Operation }
+import ./allocator { Operation, Outcome }
 import ./heap { Block, Heap, Image, alignment, fills_heap }
 import ./mistakes { Mistake }
 
@@ -39,6 +39,19 @@ pub fn Exercise.answer(self, mistake: Mistake?) -> Image {
   var heap = @start
   for operation in @operations { _ = allocator.apply(edit heap, operation, mistake) }
   heap.bytes
+}
+
+pub data Step { operation: Operation, outcome: Outcome, after: Heap }
+
+// Returns the working behind `answer`.
+pub fn Exercise.steps(self, mistake: Mistake?) -> List<Step> {
+  var heap = copy @start, steps = List<Step>()
+  for operation in @operations {
+    outcome = allocator.apply(edit heap, operation, mistake)
+    steps.push(Step { operation, outcome, after: heap })
+  }
+
+  steps
 }
 
 // Returns whether the mistake gives an answer of its own, which neither the right allocator nor

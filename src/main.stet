@@ -6,11 +6,13 @@ import ./exercise { Exercise }
 import ./mistakes { Mistake }
 import ./search
 import ./sheet
+import ./solution
 
 // Makes pencil-and-paper allocator exercises, and diagnoses wrong answers.
 type Command =
   | new(NewOptions)   // print a fresh exercise sheet
   | show(code: Text)  // print a sheet again
+  | key(code: Text)   // print the worked solution, and each tested mistake's answer
   | mistakes          // list the mistakes that can be tested and diagnosed
 
 data NewOptions {
@@ -35,6 +37,7 @@ fn run(command: Command) -> u8 {
   match command {
     :new(options) => Console.print(sheet.page(invent(options)))
     :show(code) => Console.print(sheet.page(look_up(code)))
+    :key(code) => Console.print(solution.key(look_up(code)))
     :mistakes => for mistake in Mistake.all {
       Console.print("{mistake.label().pad_end(19)}{mistake.habit}")
     }

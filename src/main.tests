@@ -3,6 +3,7 @@ import server/scenarios { CommandResult, run_command }
 
 const example = "4503-4Q23-K8"
 const sheet_text: Str = embed "../test/expected/sheet.txt"
+const key_text: Str = embed "../test/expected/key.txt"
 
 fn with_tool(scene: fn()) { scenarios.run(main, autostart: false, scene) }
 
@@ -14,6 +15,10 @@ test "show prints the rules, the bytes, the calls and room for an answer" with s
   with_tool(() => {
     expect run_command("show {example}") == CommandResult { stdout: sheet_text }
   })
+}
+
+test "key prints the working, and the answer of each tested mistake" with scenarios {
+  with_tool(() => expect run_command("key {example}") == CommandResult { stdout: key_text })
 }
 
 test "new tests what was asked for, and its code gives the same sheet" with scenarios {

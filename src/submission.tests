@@ -8,6 +8,10 @@ fn parse(text: Str) -> Image? {
 
 test "a whole dump reads back the same" (bytes: Image) { expect parse(dump.rows(bytes)) == bytes }
 
+test "the sheet's rows read back the same" (bytes: Image) {
+  expect parse(dump.changed_rows(bytes, sevens)) == bytes
+}
+
 test "bytes that are blank or left out don't change" {
   var expected = sevens
   expected[0x0B] = 0x8C

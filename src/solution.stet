@@ -1,0 +1,121 @@
+// The worked solution and the tutor's key. They tell what the allocator reports that it did.
+import ./allocator { Placement, Release, Request }
+import ./codes
+import ./dump { address, hex }
+import ./exercise { Exercise }
+import ./heap { Block, Heap, alignment, tag_bytes }
+import ./mistakes { Mistake }
+import ./sheet
+
+pub fn block_list(heap: Heap) -> Text {
+  heap.blocks()
+    .map(block => "[{block.size} {if block.is_used { "used" } else { "free" }}]")
+    .join("")
+}
+
+fn tags_of(block: Block) -> Text {
+  "{hex(block.tag())} at {address(block.start)} and {address(block.footer())}"
+}
+
+fn explain_size(request: Request) -> Text {
+  unpadded = request + tag_bytes
+  padded = allocator.size_needed(request, none)
+  padding = if padded == unpadded {
+    "already a multiple of {alignment}"
+  } else {
+    "padded to {padded}"
+  }
+
+  "With its tags, the block needs {request} + {tag_bytes} = {unpadded} bytes, {padding}."
+}
+
+fn explain_placement(placement: Placement?) -> List<Text> {
+  Placement { chosen, placed, rest } =
+    placement else return ["No free block is that large, so nothing changes."]
+  choice = "The first free block that fits is the {chosen.size} bytes at {address(chosen.start)}."
+  spare = rest else return [choice, "It fits exactly, so it isn't split. Write {tags_of(placed)}."]
+  [
+    choice,
+    "Split it. The first {placed.size} bytes are in use: write {tags_of(placed)}.",
+    "The other {spare.size} stay free: write {tags_of(spare)}.",
+  ]
+}
+
+fn explain_merge(side: Str, low_size: Int, high_size: Int, boundary: Int) -> List<Text> {
+  [
+    "The {side} block is free, so merge: {low_size} + {high_size} = {low_size + high_size} bytes.",
+    "The tags where they met, at {address(boundary - 1)} and {address(boundary)}, become 00.",
+  ]
+}
+
+fn explain_release(release: Release) -> List<Text> {
+  Release { freed, next, previous, merged } = release
+  var lines: List<Text> = [
+    "The header at {address(freed.start)} says that the block is {freed.size} bytes.",
+    "Mark it as free: write {tags_of(freed)}.",
+  ]
+
+  if next is some(block) {
+    lines += explain_merge("next", freed.size, block.size, block.start)
+  } else {
+    lines.push("There's no free block just after it.")
+  }
+
+  if previous is some(block) {
+    lines += explain_merge("previous", block.size, merged.size - block.size, freed.start)
+  } else {
+    lines.push("There's no free block just before it.")
+  }
+
+  if merged != freed {
+    lines.push("The merged block ends up with {tags_of(merged)}.")
+  }
+
+  lines
+}
+
+fn answer_rows(exercise: Exercise, mistake: Mistake?) -> Text {
+  dump.changed_rows(exercise.answer(mistake), exercise.start.bytes)
+}
+
+pub fn worked(exercise: Exercise) -> Text {
+  var before = copy exercise.start
+  var paragraphs: List<Text> = [
+    "WORKED SOLUTION",
+    "Start at 0x00, and step from each header to the next by its size:",
+    "    {block_list(before)}",
+  ]
+
+  for index, step in exercise.steps(none) {
+    reasons = match step.outcome {
+      :allocated(request, placement) => [explain_size(request)] + explain_placement(placement)
+      :released(release) => explain_release(release)
+    }
+
+    paragraphs.push(
+      "Step {index + 1}: {sheet.call_text(step.operation)}\n  " + reasons.join("\n  ")
+    )
+    paragraphs.push("    {block_list(step.after)}")
+    paragraphs.push(dump.marked_rows(step.after.bytes, before.bytes))
+    before = step.after
+  }
+
+  paragraphs.push("So these bytes end up different:")
+  paragraphs.push(answer_rows(exercise, none))
+  paragraphs.join("\n\n")
+}
+
+pub fn key(exercise: Exercise) -> Text {
+  var paragraphs: List<Text> = [
+    "ANSWER KEY {codes.encode(exercise)}",
+    worked(exercise),
+    "MISTAKES TESTED",
+  ]
+  for mistake in Mistake.all {
+    if not exercise.tests(mistake) { continue }
+    paragraphs.push("{mistake.label()}: {mistake.habit}")
+    paragraphs.push(answer_rows(exercise, mistake))
+  }
+
+  paragraphs.join("\n\n")
+}
