@@ -1,5 +1,5 @@
-import ./model { Span }
-import ./samples { Recipe, layout, sample }
+import ./model
+import ./samples { Recipe, layout, sample, spans_of }
 
 fn is_refused(blocks: Str, take operations: List<Operation>) -> Bool {
   Exercise.from_blocks(layout(blocks), operations) is none
@@ -35,10 +35,6 @@ test "a mistake isn't tested if another gives the same answer" {
   expect tested(sample("u8 f40", [:free(1)])) == [:stale_tags]
   expect tested(sample("f8 u8 f32", [:free(9)]))
     == [:no_merge_next, :no_merge_previous, :no_merge, :stale_tags]
-}
-
-fn spans_of(blocks: [Block]) -> List<Span> {
-  blocks.map(block => Span { size: block.size, is_used: block.is_used })
 }
 
 test "every allocator agrees with the model" (recipe: Recipe) {

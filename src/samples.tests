@@ -2,6 +2,7 @@
 import ./allocator { Operation, Request }
 import ./exercise { Exercise }
 import ./heap { Block }
+import ./model { Span }
 
 // Lays blocks end to end. "u8 f40" is 8 bytes in use, and then 40 free.
 pub fn layout(text: Str) -> List<Block> {
@@ -17,6 +18,10 @@ pub fn layout(text: Str) -> List<Block> {
 
 pub fn sample(blocks: Str, take operations: List<Operation>) -> Exercise {
   Exercise.from_blocks(layout(blocks), operations) else panic("the sample isn't an exercise")
+}
+
+pub fn spans_of(blocks: [Block]) -> List<Span> {
+  blocks.map(block => Span { size: block.size, is_used: block.is_used })
 }
 
 type Units = Int where 1 <= it <= 12

@@ -1,5 +1,5 @@
-import ./model { Span }
-import ./samples { sample }
+import ./model
+import ./samples { sample, spans_of }
 
 fn found(wanted: [Mistake], seed: u64) -> Exercise {
   find_exercise(wanted, seed) else panic("the search gave up")
@@ -7,7 +7,7 @@ fn found(wanted: [Mistake], seed: u64) -> Exercise {
 
 // Asks the model, and not the code that chose the exercise.
 fn expect_separates(exercise: Exercise, wanted: [Mistake]) {
-  spans = exercise.start.blocks().map(block => Span { size: block.size, is_used: block.is_used })
+  spans = spans_of(exercise.start.blocks())
   answers = Mistake.all.map(mistake => model.answer(spans, exercise.operations, mistake))
   for mistake in wanted {
     answer = answers[Int(mistake)]
