@@ -2,18 +2,23 @@
 import cli
 import io
 import ./codes
+import ./diagnosis
 import ./exercise { Exercise }
+import ./feedback
+import ./heap { Image }
 import ./mistakes { Mistake }
 import ./search
 import ./sheet
 import ./solution
+import ./submission { BadLine, Submission }
 
 // Makes pencil-and-paper allocator exercises, and diagnoses wrong answers.
 type Command =
-  | new(NewOptions)   // print a fresh exercise sheet
+  | new(NewOptions)  // print a fresh exercise sheet
   | show(code: Text)  // print a sheet again
-  | key(code: Text)   // print the worked solution, and each tested mistake's answer
-  | mistakes          // list the mistakes that can be tested and diagnosed
+  | check(code: Text, file: cli.File?)  // mark the answer in FILE, or on standard input
+  | key(code: Text)  // print the worked solution, and each tested mistake's answer
+  | mistakes  // list the mistakes that can be tested and diagnosed
 
 data NewOptions {
   wanted: List<Mistake>,  // a mistake to test; repeat it for more, or leave it out for all
@@ -23,20 +28,47 @@ data NewOptions {
 Command is cli.Cli
 NewOptions is cli.Cli { wanted as "-t --test MISTAKE" }
 
-type Failure = bad_code | search_gave_up
+table Refusal    | message: LogLine {
+  bad_code       | "that isn't an exercise's code; compare it with the sheet"
+  empty_answer   | "the answer is empty; give rows such as 0C: 88 __ 00"
+  search_gave_up | "the search found no exercise; try another seed"
+}
 
 fn invent(options: NewOptions) -> Exercise {
   wanted = if options.wanted.is_empty() { Mistake.all[..] } else { options.wanted[..] }
   seed = options.seed else Random.bytes(8).load_le64(0)
-  search.find_exercise(wanted, seed) else fail Failure.search_gave_up
+  search.find_exercise(wanted, seed) else fail Refusal.search_gave_up
 }
 
-fn look_up(code: Str) -> Exercise { codes.decode(code) else fail Failure.bad_code }
+fn look_up(code: Str) -> Exercise { codes.decode(code) else fail Refusal.bad_code }
+
+fn read_answer(file: Path?, start: Image) -> Image {
+  if file is none and Terminal.is_terminal(:input) {
+    io.print_error("Type your rows, and then press Ctrl-D on a line of its own.")
+  }
+
+  var answer = Submission(start)
+  io.reader_or_stdin(file).each_line(line => answer.add_line(line))
+  answer.bytes() else fail Refusal.empty_answer
+}
+
+// Prints the feedback, and returns the exit code.
+fn mark(exercise: Exercise, bytes: Image) -> u8 {
+  claim result == if bytes == exercise.answer(none) { 0 } else { 1 }
+
+  verdict = diagnosis.diagnose(exercise, bytes)
+  Console.print(feedback.report(exercise, bytes, verdict))
+  if verdict is :right { 0 } else { 1 }
+}
 
 fn run(command: Command) -> u8 {
   match command {
     :new(options) => Console.print(sheet.page(invent(options)))
     :show(code) => Console.print(sheet.page(look_up(code)))
+    :check(code, file) => {
+      exercise = look_up(code)
+      return mark(exercise, read_answer(file?.path(), exercise.start.bytes))
+    }
     :key(code) => Console.print(solution.key(look_up(code)))
     :mistakes => for mistake in Mistake.all {
       Console.print("{mistake.label().pad_end(19)}{mistake.habit}")
@@ -50,9 +82,9 @@ fn main() -> u8 {
   command = cli.read<Command>("heapquiz") catch e { return cli.report(e) }
   run(command) catch failure {
     match failure {
-      :bad_code =>
-        io.report(2, "heapquiz: that isn't an exercise's code; compare it with the sheet")
-      :search_gave_up => io.report(2, "heapquiz: the search found no exercise; try another seed")
+      Refusal(refusal) => io.report(2, "heapquiz: {refusal.message}")
+      BadLine(line) => io.report(2, "heapquiz: line {line.number}: {line.problem.message}")
+      io.Error(error) => io.report(2, "heapquiz: {error}")
     }
   }
 }

@@ -4,6 +4,7 @@ import server/scenarios { CommandResult, run_command }
 const example = "4503-4Q23-K8"
 const sheet_text: Str = embed "../test/expected/sheet.txt"
 const key_text: Str = embed "../test/expected/key.txt"
+const feedback_text: Str = embed "../test/expected/feedback.txt"
 
 fn with_tool(scene: fn()) { scenarios.run(main, autostart: false, scene) }
 
@@ -40,8 +41,8 @@ test "each listed mistake can be asked for by that name" with scenarios {
     listing = run_command("mistakes").stdout
     expect listing.lines().size == 10
     for index, line in listing.lines() {
-      expect cli.parse<Command>("heapquiz", ["new", "-t", line.cut(' ').0])
-        == :new(NewOptions { wanted: [Mistake.all[index]], seed: none })
+      made = run_command("new --seed 1 --test {line.cut(' ').0}")
+      expect look_up(code_on(made.stdout)).tests(Mistake.all[index])
     }
   })
 }
@@ -52,5 +53,29 @@ test "a mistyped code is refused" with scenarios {
       exit_code: 2,
       stderr: "heapquiz: that isn't an exercise's code; compare it with the sheet\n",
     }
+  })
+}
+
+test "check marks the wrong bytes, names the mistake and shows the working" with scenarios {
+  answer = "00: 88 __ __ __ __ __ __ 88 88 __ __ 00 00 __ __ 88\r\n10: 08\r\n17: 08"
+  with_tool(() => {
+    expected = CommandResult { exit_code: 1, stdout: feedback_text }
+    expect run_command("check {example}", input: answer) == expected
+
+    scenarios.write_file("ada.txt", "\u{FEFF}{answer}")
+    expect run_command("check {example} ada.txt") == expected
+  })
+}
+
+test "an answer that can't be read isn't marked, and doesn't give away the solution"
+    with scenarios {
+  (file, input, message) = each(
+    ("", "", "the answer is empty; give rows such as 0C: 88 __ 00"),
+    ("", "00: 88\n10: 8", "line 2: a byte is two hex digits, or __ if it doesn't change"),
+    ("lost.txt", "", "\"lost.txt\": no such file or folder"),
+  )
+  with_tool(() => {
+    expect run_command("check {example} {file}", input: input)
+      == CommandResult { exit_code: 2, stderr: "heapquiz: {message}\n" }
   })
 }
