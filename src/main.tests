@@ -1,5 +1,7 @@
 // These tests run the real main on a simulated machine.
 import server/scenarios { CommandResult, run_command }
+import ./allocator { Operation }
+import ./model { Span }
 
 const example = "4503-4Q23-K8"
 const sheet_text: Str = embed "../test/expected/sheet.txt"
@@ -77,5 +79,45 @@ test "an answer that can't be read isn't marked, and doesn't give away the solut
   with_tool(() => {
     expect run_command("check {example} {file}", input: input)
       == CommandResult { exit_code: 2, stderr: "heapquiz: {message}\n" }
+  })
+}
+
+fn number(digits: Str, radix: Int) -> Int {
+  Int(digits.parse_digits(radix) else panic("not a number"))
+}
+
+// Answers as a student would, from what's printed on the page and nothing else.
+fn answer_from(page: Str, mistake: Mistake?) -> Text {
+  lines = page.lines().map(line => line.trim())
+  var bytes = List<Int>(), spans = List<Span>(), operations = List<Operation>()
+  for line in lines {
+    if line.get(2) == ':' and not line.contains("__") {
+      bytes += line[3..].words().map(word => number(word, 16))
+    } else if line.strip_prefix("free(0x") is some(rest) {
+      operations.push(:free(number(rest.trim_suffix(")"), 16)))
+    } else if line.strip_prefix("malloc(") is some(rest) {
+      operations.push(:malloc(number(rest.trim_suffix(")"), 10)))
+    }
+  }
+
+  while bytes.get(spans.sum(span => span.size)) is some(tag) {
+    spans.push(Span { size: tag % 128, is_used: tag >= 128 })
+  }
+
+  "00: " + model.answer(spans, operations, mistake).map(byte => byte.hex(2)).join(" ")
+}
+
+test "a student who has only the sheet is passed, or told of their own mistake" with scenarios {
+  seed = each(2, 3)
+  with_tool(() => {
+    page = run_command("new --seed {seed}").stdout
+    right = run_command("check {code_on(page)}", input: answer_from(page, none))
+    expect right.exit_code == 0 and right.stdout.contains("Right!")
+
+    for made in Mistake.all {
+      wrong = run_command("check {code_on(page)}", input: answer_from(page, made))
+      expect wrong.exit_code == 1
+      expect Mistake.all.filter(mistake => wrong.stdout.contains("\n{mistake.label()}:")) == [made]
+    }
   })
 }

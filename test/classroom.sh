@@ -1,0 +1,36 @@
+#!/bin/sh
+# Runs the built program, $PROGRAM, as a tutor would: each answer in a key has to be marked as the
+# key says.
+set -eu
+
+# Prints the rows that follow a heading in the key.
+rows_after() { grep -A 5 "^$1" key | tail -n 4; }
+
+# Marks standard input, and checks the exit code and one line of what comes back.
+expect_mark() {
+  status=0
+  "$PROGRAM" check "$code" > feedback 2>&1 || status=$?
+  if [ "$status" != "$1" ] || ! grep -q "^$2" feedback; then
+    echo "$code: expected exit code $1 and '$2', but got $status: $(cat feedback)"
+    exit 1
+  fi
+}
+
+for seed in 0 1 2 3 4 5 6 7 8 18446744073709551615; do
+  "$PROGRAM" new --seed "$seed" > sheet
+  code=$(head -n 1 sheet | cut -d ' ' -f 3)
+  "$PROGRAM" key "$code" > key
+
+  rows_after 'So these bytes' | expect_mark 0 'Right!'
+  for mistake in $("$PROGRAM" mistakes | cut -d ' ' -f 1); do
+    rows_after "$mistake:" | expect_mark 1 "$mistake:"
+  done
+done
+
+# With no seed, the exercises vary.
+for _ in 1 2 3 4 5 6; do "$PROGRAM" new >> sheets; done
+[ "$(grep '^HEAP EXERCISE' sheets | sort -u | wc -l)" -gt 1 ]
+
+# A very long answer is read to its end, and a large file of the wrong kind is refused.
+{ yes '# thinking' | head -n 2000000; rows_after 'So these bytes'; } | expect_mark 0 'Right!'
+head -c 20000000 /dev/zero | expect_mark 2 'heapquiz: line 1: expected two hex digits'
