@@ -9,8 +9,9 @@ import ./mistakes { Mistake }
 const max_operations = 4
 const tries_per_length = 100_000
 
-// These keep the arithmetic easy, and give most heaps five or six blocks.
-const block_sizes: [Int] = [4, 4, 8, 8, 8, 12, 12, 16, 20]
+// Small numbers keep the arithmetic easy. There are also few heaps made of large blocks, so drawing
+// those more often makes the same exercises keep coming up.
+const block_sizes: [Int] = [4, 4, 4, 4, 4, 4, 8, 8, 8, 12, 16]
 const largest_drawn_request = 14
 
 fn draw_blocks(edit rng: Rng) -> List<Block> {

@@ -50,3 +50,10 @@ test "an exercise mustn't run out of room, or end as it began" {
   expect not runs_smoothly(sample("f8 u40", [:malloc(5), :free(9)]), :pad_first)
   expect not runs_smoothly(sample("u8 u40", [:free(1), :malloc(5)]), none)
 }
+
+test "a class of twenty gets twenty different exercises" {
+  set_time_limit(120s)
+  var handed_out = List<Exercise>()
+  for seed in 1..=20 { handed_out.push_unique(found(Mistake.all, u64(seed))) }
+  expect handed_out.size == 20
+}
