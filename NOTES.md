@@ -11,3 +11,15 @@
 4. I'm only told that I made a mistake if that mistake gives exactly my bytes.
 5. A new exercise tests every mistake that I asked for.
 6. My answer is marked against the exercise on my sheet, as I wrote it. A slip in the code, or a line that can't be read, is refused and not guessed at.
+
+## Other rules
+- A sheet doesn't say which mistakes it tests, since that would be a hint. The key does, and may list more than were asked for.
+- An exercise only frees blocks that are in use at its start, each at most once.
+- In a new exercise, every malloc finds room and the heap ends up changed, both by the rules and under each mistake that was asked for.
+- The search tries one operation, then two, and so on, and gives up with exit code 2 after four. Three are enough for all ten mistakes.
+- Sheets are drawn independently. Two that test all ten mistakes are the same about 1 time in 2,000.
+- A mistaken allocator makes its one mistake at every chance, and otherwise follows the printed rules in their order. So `stale-tags` leaves what marking the block, merging with the next and merging with the previous wrote. `best-fit` breaks a tie by the lowest address.
+- A mistake that the exercise doesn't test is still diagnosed if it gives the student's bytes. If several do, all are named.
+- A printed code keeps its meaning in later versions, though a seed may not. Codes ignore case and dashes, and read O as 0, and I or L as 1.
+- In an answer, an address or a byte is exactly two hex digits, in either case, with or without 0x. Blank lines, the sheet's column headings and anything after # are skipped.
+- An answer with no rows, or that covers an address twice or runs past the heap, is refused without showing the solution.
