@@ -44,8 +44,7 @@ answer.
 ## What's proved, and what's tested
 
 Proved, for calls that return, and taking the allocators' answers as given:
-- The verdict is "right", and the exit code 0, exactly when the bytes that were read are the right
-  allocator's.
+- The verdict is "right" exactly when the bytes that were read are the right allocator's.
 - The verdict on wrong bytes holds every known mistake that reproduces them, and no other.
 - A mistake counts as tested exactly when its answer differs from the right one and from every
   other mistake's. That answer is then diagnosed as that mistake alone.
@@ -60,4 +59,4 @@ Only tested:
   generated exercises. Nothing but reading ties the sheet's English to that model.
 - That a code gives back its exercise, and is refused if one character is wrong or two neighbors
   are swapped.
-- Reading answers, and all the text that's printed.
+- Reading answers, the exit codes, and all the text that's printed.

@@ -16,8 +16,8 @@ table advice(mistake: Mistake) -> Str {
   :best_fit            => "Rule 4: stop at the first free block that's large enough."
   :no_split            => "Rule 5: the bytes that are left over become a free block of their own."
   :no_merge_next       => "Rule 7: the header just after a block says whether the next one is free."
-  :no_merge_previous   => "Rule 7: the footer just before a block says whether the previous one is free."
-  :no_merge            => "Rule 7: free looks at both neighbors, and merges with each one that's free."
+  :no_merge_previous   => "Rule 7: the footer just before a block says if the previous one is free."
+  :no_merge            => "Rule 7: free looks at both neighbors, and merges with any that are free."
   :stale_tags          => "Rule 8: the two tags where merged blocks met become 00."
 }
 
@@ -49,7 +49,10 @@ fn explain(exercise: Exercise, mistake: Mistake) -> Text {
 table introduction(cause_count: Size) -> Str {
   0    => "No diagnosis: no single known mistake gives exactly your bytes."
   1    => "Diagnosis: an allocator with this mistake gives exactly your bytes."
-  else => "Diagnosis: an allocator with any one of these mistakes gives exactly your bytes.\nThis exercise can't tell them apart."
+  else => """
+    Diagnosis: an allocator with any one of these mistakes gives exactly your bytes.
+    This exercise can't tell them apart.
+    """
 }
 
 pub fn report(exercise: Exercise, bytes: Image, verdict: Verdict) -> Text {
