@@ -59,6 +59,10 @@ pub fn find_exercise(wanted: [Mistake], seed: u64) -> Exercise? {
     every mistake in wanted { found.tests(mistake) }
   }
 
+  claim if result is some(found) {
+    runs_smoothly(found, none) and every mistake in wanted { runs_smoothly(found, mistake) }
+  }
+
   var rng = random.new(seed)
   for length in 1..=max_operations {
     for _ in 0..tries_per_length {

@@ -5,11 +5,25 @@ fn found(wanted: [Mistake], seed: u64) -> Exercise {
   find_exercise(wanted, seed) else panic("the search gave up")
 }
 
+// A malloc that finds no room is the only call that changes nothing.
+fn expect_smooth(exercise: Exercise, mistake: Mistake?) {
+  spans = spans_of(exercise.start.blocks())
+  operations = exercise.operations
+  for done in 0..operations.size {
+    expect model.answer(spans, operations[..done + 1], mistake)
+      != model.answer(spans, operations[..done], mistake)
+  }
+
+  expect model.answer(spans, operations, mistake) != exercise.start.bytes
+}
+
 // Asks the model, and not the code that chose the exercise.
-fn expect_separates(exercise: Exercise, wanted: [Mistake]) {
+fn expect_suits(exercise: Exercise, wanted: [Mistake]) {
   spans = spans_of(exercise.start.blocks())
   answers = Mistake.all.map(mistake => model.answer(spans, exercise.operations, mistake))
+  expect_smooth(exercise, none)
   for mistake in wanted {
+    expect_smooth(exercise, mistake)
     answer = answers[Int(mistake)]
     expect answer != model.answer(spans, exercise.operations, none)
     expect answers.count(other => other == answer) == 1
@@ -19,23 +33,28 @@ fn expect_separates(exercise: Exercise, wanted: [Mistake]) {
 test "three operations separate all of the mistakes" {
   exercise = found(Mistake.all, each(0, 1, u64.max_value()))
   expect exercise.operations.size == 3
-  expect_separates(exercise, Mistake.all)
+  expect_suits(exercise, Mistake.all)
 }
 
 test "one operation is enough for most mistakes" {
   mistake = each(Mistake.all)
   exercise = found([mistake], 7)
-  expect_separates(exercise, [mistake])
+  expect_suits(exercise, [mistake])
 
   // For any one request, counting one tag gives the same size as counting two, or none.
   expect exercise.operations.size == if mistake == :one_tag { 2 } else { 1 }
+}
+
+test "any seed gives an exercise that suits the mistake" (mistake: Mistake, seed: u64) {
+  set_time_limit(120s)
+  expect_suits(found([mistake], seed), [mistake])
 }
 
 test "it separates any two mistakes, or one that's named twice" {
   set_time_limit(120s)
   for index, first in Mistake.all {
     for second in Mistake.all[index..] {
-      expect_separates(found([first, second], u64(index)), [first, second])
+      expect_suits(found([first, second], u64(index)), [first, second])
     }
   }
 }
@@ -56,4 +75,5 @@ test "a class of twenty gets twenty different exercises" {
   var handed_out = List<Exercise>()
   for seed in 1..=20 { handed_out.push_unique(found(Mistake.all, u64(seed))) }
   expect handed_out.size == 20
+  for exercise in handed_out { expect_suits(exercise, Mistake.all) }
 }
