@@ -1,6 +1,7 @@
 # Notes
 
 ## Open questions
+- Should the first sheets' codes, which don't start with one of R to Z, still be accepted? They don't tell their length, so they can break rule 6: about 3 in 4 turn into another exercise's code if a 0 is added at the end, and 1 in 40 if the wrong character is left out. We accept them, since a printed code keeps its meaning. `show` reprints such a sheet with a safe code.
 - A tested mistake has to differ "from the others". Are those the other tested mistakes, or all that the program knows? We take the stricter reading, all of them, so a tested mistake is never confused with an untested one.
 - Should an answer that comes from two mistakes at once be diagnosed? The spec speaks of one mistake, so they're tried one at a time. An answer that none of them reproduces gets its wrong bytes marked and the worked solution, but no diagnosis.
 
@@ -20,6 +21,6 @@
 - Sheets are drawn independently. Two that test all ten mistakes are the same about 1 time in 2,000.
 - A mistaken allocator makes its one mistake at every chance, and otherwise follows the printed rules in their order. So `stale-tags` leaves what marking the block, merging with the next and merging with the previous wrote. `best-fit` breaks a tie by the lowest address.
 - A mistake that the exercise doesn't test is still diagnosed if it gives the student's bytes. If several do, all are named.
-- A printed code keeps its meaning in later versions, though a seed may not. Codes ignore case and dashes, and read O as 0, and I or L as 1.
+- A printed code keeps its meaning in later versions, though a seed may not. Every page shows the code in today's spelling. Codes ignore case and dashes, and read O as 0, and I or L as 1.
 - In an answer, an address or a byte is exactly two hex digits, in either case, with or without 0x. Blank lines, the sheet's column headings and anything after # are skipped.
 - An answer with no rows, or that covers an address twice or runs past the heap, is refused without showing the solution.

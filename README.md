@@ -15,13 +15,13 @@ Build it with `stet build -o tmp/heapquiz`, and put that on your PATH.
     heapquiz new -t no-padding -t no-merge   # a shorter one for these two
     heapquiz new --seed 7                    # the same sheet each time
     heapquiz mistakes                        # the mistakes' names
-    heapquiz show 4503-4Q23-K8               # a sheet again, by the code at its top
-    heapquiz key 4503-4Q23-K8                # the solution, and each tested mistake's answer
+    heapquiz show R450-34Q2-3GC               # a sheet again, by the code at its top
+    heapquiz key R450-34Q2-3GC                # the solution, and each tested mistake's answer
 
 The code holds the whole exercise, so nothing is saved. `heapquiz check CODE FILE` marks an answer,
 and reads standard input if there's no FILE:
 
-    heapquiz check 4503-4Q23-K8 <<END
+    heapquiz check R450-34Q2-3GC <<END
     00: 88 __ __ __  __ __ __ 88  88 __ __ 00  00 __ __ 88
     10: 08
     17: 08   # its footer
@@ -57,6 +57,6 @@ Only tested:
 - That the allocators do what the sheet and the list of mistakes say. The right one is compared
   with a separate model for every operation on all 75,025 possible heaps, and the mistaken ones on
   generated exercises. Nothing but reading ties the sheet's English to that model.
-- That a code gives back its exercise, and is refused if one character is wrong or two neighbors
-  are swapped.
+- That a code gives back its exercise, and is refused if one character is wrong, added or left out,
+  or if two are swapped that are less than 68 apart. A new code has at most 19.
 - Reading answers, the exit codes, and all the text that's printed.

@@ -1,8 +1,8 @@
-// The code on a sheet, such as 012F-NK5B. It holds the whole exercise, so nothing has to be
+// The code on a sheet, such as Y012-FNKA-F. It holds the whole exercise, so nothing has to be
 // saved, and a change to the search can't spoil the sheets that were handed out.
 //
-// Each character is a digit in base 32. There's one for each block, until the heap is full, then
-// one for each operation, and then two check digits.
+// Each character is a digit in base 32. The first tells the code's length. Then there's one for
+// each block, until the heap is full, one for each operation, and two check digits.
 import ./allocator { Operation, max_request }
 import ./exercise { Exercise }
 import ./heap { Block, alignment, heap_size }
@@ -13,10 +13,19 @@ const base = 32
 const group_size = 4
 
 // The check digits make the whole number a multiple of this prime. Changing one digit, or swapping
-// two neighbors, can't leave it one.
+// two, can't leave it one, unless they're a multiple of 68 apart. A new code has at most 19.
 const modulus = 1021
 
 type Digit = Int where 0 <= it < base
+
+// Check digits can't tell that a character was added or left out: a multiple of the modulus is
+// still one with a 0 after it. So a code starts with one of R to Z, by its length. No block has
+// such a digit, which tells these codes from the first sheets', which start with a block.
+const lowest_length_digit = 24
+
+fn length_digit(length: Size) -> Digit {
+  lowest_length_digit + length % (base - lowest_length_digit)
+}
 
 fn remainder(digits: [Digit]) -> Int {
   var rest = 1  // Starting from 1 makes leading zeros count.
@@ -49,7 +58,9 @@ fn digit_operation(digit: Digit) -> Operation {
   }
 }
 
-fn spell(take digits: List<Digit>) -> Text {
+fn spell(contents: [Digit]) -> Text {
+  var digits: List<Digit> = [length_digit(contents.size)]
+  digits.extend(contents)
   check_value = (modulus - remainder(digits + [0, 0])) % modulus
   digits.extend([check_value / base, check_value % base])
 
@@ -62,15 +73,18 @@ fn spell(take digits: List<Digit>) -> Text {
   code
 }
 
-// Returns the digits before the check digits, or none if those are wrong.
+// Returns the digits for the blocks and operations, or none if the length or the check is wrong.
 fn read_digits(code: Str) -> List<Digit>? {
   plain = code.upper_ascii().replace("-", "").replace("O", "0").replace("I", "1").replace("L", "1")
   var digits = List<Digit>()
   for character in plain.bytes { digits.push(try alphabet.bytes.find(character)) }
 
-  if digits.size < 2 or remainder(digits) != 0 { return none }
+  if digits.size < 3 or remainder(digits) != 0 { return none }
   digits.truncate(digits.size - 2)
-  digits
+  if digits[0] < lowest_length_digit { return digits }
+
+  first = digits.remove(0)
+  if first == length_digit(digits.size) { digits } else { none }
 }
 
 pub fn encode(exercise: Exercise) -> Text {

@@ -6,25 +6,73 @@ test "a code gives back its exercise" (recipe: Recipe) {
   expect decode(encode(exercise)) == exercise
 }
 
-// Sheets outlive releases, so this code must keep its meaning.
+// Sheets outlive releases, so these codes must keep their meaning.
 test "a code doesn't depend on case, dashes or look-alike letters" {
   exercise = sample("f4 u4 f8 u32", [:free(5), :malloc(20)])
-  expect encode(exercise) == "012F-NK5B"
-  expect decode(each("012F-NK5B", "ol2fnk5b", "OI2F-NK5B")) == exercise
+  expect encode(exercise) == "Y012-FNKA-F"
+  expect decode(each("Y012-FNKA-F", "yol2fnkaf", "YOI2-FNKA-F")) == exercise
 }
 
-test "a code with one wrong character, or two neighbors swapped, is refused" (recipe: Recipe) {
-  code = encode(recipe.exercise()).replace("-", "")
-  for at in 0..code.size {
-    for character in alphabet.chars {
-      typed = "{code[..at]}{character}{code[at + 1..]}"
-      expect typed == code or decode(typed) is none
-    }
+// Spells a code as the first sheets did, with no digit for its length.
+fn first_spelling(code: Str) -> Text {
+  plain = code.replace("-", "")
+  contents = plain[1..plain.size - 2]
+  var rest = 1
+  for character in "{contents}00".bytes {
+    rest = (rest * 32 + (alphabet.find(character) else panic("not a digit"))) % 1021
   }
 
-  for at in 1..code.size {
-    typed = "{code[..at - 1]}{Char(code[at])}{Char(code[at - 1])}{code[at + 1..]}"
-    expect typed == code or decode(typed) is none
+  check_value = (1021 - rest) % 1021
+  "{contents}{Char(alphabet[check_value / 32])}{Char(alphabet[check_value % 32])}"
+}
+
+test "the first sheets' codes keep their meaning" {
+  expect first_spelling("Y012-FNKA-F") == "012FNK5B"
+  expect decode(each("012F-NK5B", "ol2fnk5b", "OI2F-NK5B"))
+    == sample("f4 u4 f8 u32", [:free(5), :malloc(20)])
+}
+
+test "any exercise can be read in the first sheets' spelling" (recipe: Recipe) {
+  exercise = recipe.exercise()
+  expect decode(first_spelling(encode(exercise))) == exercise
+}
+
+test "a code with one wrong character, or two swapped, is refused" (recipe: Recipe) {
+  printed = encode(recipe.exercise())
+  for code in [printed.replace("-", ""), first_spelling(printed)] {
+    for at in 0..code.size {
+      for character in alphabet.chars {
+        typed = "{code[..at]}{character}{code[at + 1..]}"
+        expect typed == code or decode(typed) is none
+      }
+
+      for other in 0..at {
+        if (at - other) % 68 == 0 { continue }  // See `modulus`.
+        var typed = copy code.bytes
+        typed.swap(at, other)
+        expect typed == code.bytes or decode(typed.utf8_lossy()) is none
+      }
+    }
+  }
+}
+
+test "a code with a character added or left out is refused" (recipe: Recipe) {
+  code = encode(recipe.exercise()).replace("-", "")
+  for at in 0..=code.size {
+    for character in alphabet.chars { expect decode("{code[..at]}{character}{code[at..]}") is none }
+  }
+
+  for at in 0..code.size { expect decode("{code[..at]}{code[at + 1..]}") is none }
+}
+
+test "a 0 at the end doesn't turn a code into another exercise's" {
+  // In the first spelling, each of these is one exercise without the 0, and another with it.
+  first = each("4503-4Q23-K8", "4141-2102-Y3S", "6343-063X-D0")
+  shorter = decode(first) else panic("it has to keep its meaning")
+  longer = decode("{first}0") else panic("it has to keep its meaning")
+  expect shorter != longer
+  for code in [encode(shorter), encode(longer)] {
+    expect decode("{code}0") is none and decode(code[..code.size - 1]) is none
   }
 }
 

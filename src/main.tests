@@ -3,7 +3,7 @@ import server/scenarios { CommandResult, run_command }
 import ./allocator { Operation }
 import ./model { Span }
 
-const example = "4503-4Q23-K8"
+const example = "R450-34Q2-3GC"
 const sheet_text: Str = embed "../test/expected/sheet.txt"
 const key_text: Str = embed "../test/expected/key.txt"
 const feedback_text: Str = embed "../test/expected/feedback.txt"
@@ -49,9 +49,15 @@ test "each listed mistake can be asked for by that name" with scenarios {
   })
 }
 
+test "a sheet from before codes told their length is shown with its new code" with scenarios {
+  with_tool(() => expect run_command("show 4503-4Q23-K8") == CommandResult { stdout: sheet_text })
+}
+
 test "a mistyped code is refused" with scenarios {
+  command = each("show", "check", "key")
+  typed = each("4503-4Q32-K8", "R450-34Q3-2GC", "R450-34Q2-3GC0")
   with_tool(() => {
-    expect run_command("show 4503-4Q32-K8") == CommandResult {
+    expect run_command("{command} {typed}") == CommandResult {
       exit_code: 2,
       stderr: "heapquiz: that isn't an exercise's code; compare it with the sheet\n",
     }

@@ -1,4 +1,4 @@
-HEAP EXERCISE 4503-4Q23-K8
+HEAP EXERCISE R450-34Q2-3GC
 
 Not right yet. This is your heap, with ^^ under each wrong byte:
 

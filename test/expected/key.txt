@@ -1,4 +1,4 @@
-ANSWER KEY 4503-4Q23-K8
+ANSWER KEY R450-34Q2-3GC
 
 WORKED SOLUTION
 

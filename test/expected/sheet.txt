@@ -1,4 +1,4 @@
-HEAP EXERCISE 4503-4Q23-K8
+HEAP EXERCISE R450-34Q2-3GC
 
 Bytes and addresses are in hex. Sizes, and the n in malloc(n), are in decimal.
 
@@ -41,4 +41,4 @@ Which bytes end up different? Fill in their new values, and leave the rest.
     10:  __ __ __ __  __ __ __ __  __ __ __ __  __ __ __ __
     20:  __ __ __ __  __ __ __ __  __ __ __ __  __ __ __ __
 
-To have it marked, type those rows into: heapquiz check 4503-4Q23-K8
+To have it marked, type those rows into: heapquiz check R450-34Q2-3GC
