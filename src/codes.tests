@@ -38,6 +38,7 @@ test "any exercise can be read in the first sheets' spelling" (recipe: Recipe) {
 }
 
 test "a code with one wrong character, or two swapped, is refused" (recipe: Recipe) {
+  set_time_limit(120s)
   printed = encode(recipe.exercise())
   for code in [printed.replace("-", ""), first_spelling(printed)] {
     for at in 0..code.size {
@@ -57,6 +58,7 @@ test "a code with one wrong character, or two swapped, is refused" (recipe: Reci
 }
 
 test "a code with a character added or left out is refused" (recipe: Recipe) {
+  set_time_limit(120s)
   code = encode(recipe.exercise()).replace("-", "")
   for at in 0..=code.size {
     for character in alphabet.chars { expect decode("{code[..at]}{character}{code[at..]}") is none }

@@ -5,6 +5,7 @@ import ./allocator { Operation }
 import ./exercise { Exercise }
 import ./heap { Block, alignment, heap_size }
 import ./mistakes { Mistake }
+import ./slips
 
 const max_operations = 4
 const tries_per_length = 100_000
@@ -63,12 +64,15 @@ pub fn find_exercise(wanted: [Mistake], seed: u64) -> Exercise? {
     runs_smoothly(found, none) and every mistake in wanted { runs_smoothly(found, mistake) }
   }
 
+  claim if result is some(found) { slips.has_safe_code(found) }
+
   var rng = random.new(seed)
   for length in 1..=max_operations {
     for _ in 0..tries_per_length {
       candidate = draw_exercise(edit rng, length)
       is_suitable = runs_smoothly(candidate, none)
         and wanted.all(mistake => runs_smoothly(candidate, mistake) and candidate.tests(mistake))
+        and slips.has_safe_code(candidate)
       if is_suitable { return candidate }
     }
   }
