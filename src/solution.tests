@@ -1,4 +1,7 @@
-import ./samples { Recipe, sample }
+import ./heap { Image }
+import ./model
+import ./narration
+import ./samples { Recipe, sample, spans_of }
 
 test "the working ends at the answer" (recipe: Recipe, mistake: Mistake?) {
   exercise = recipe.exercise()
@@ -27,4 +30,74 @@ test "it explains an exact fit, a malloc with no room, and a free with no merge"
 test "the key claims only the mistakes that have an answer of their own" {
   text = key(sample("u8 f40", [:free(1)]))
   expect Mistake.all.filter(mistake => text.contains("\n{mistake.label()}:")) == [:stale_tags]
+}
+
+fn byte_in(word: Str) -> u8 {
+  u8(word.trim_chars(",").trim_prefix("0x").parse_digits(16) else panic("not a hex number"))
+}
+
+// Writes the bytes that the sentences say to, as a student would who knows none of the rules.
+fn follow(edit bytes: Image, sentences: Str) {
+  for sentence in sentences.lines() {
+    words = sentence.trim_suffix(".").words().list()
+    at = words.find("at") else continue
+    [low, "and", high] = words[at + 1..].first_items(3) else continue
+    value = if words.get(at + 4) == "become" { words[at + 5] } else { words[at - 1] }
+    bytes[byte_in(low)] = byte_in(value)
+    bytes[byte_in(high)] = byte_in(value)
+  }
+}
+
+fn expect_true_working(exercise: Exercise) {
+  spans = spans_of(exercise.start.blocks())
+  text = worked(exercise)
+  paragraphs = text.split_text("\n\n").list()
+  expect paragraphs.size == 3 + 3 * exercise.operations.size + 2
+
+  var bytes = exercise.start.bytes
+  expect paragraphs[2].trim() == narration.block_list(bytes)
+  for index, operation in exercise.operations {
+    after = model.answer(spans, exercise.operations[..index + 1], none)
+    step = paragraphs[3 + 3 * index..]
+    heading = "Step {index + 1}: {narration.call(operation)}"
+    expect step[0] == ([heading] + narration.sentences(operation, bytes, after)).join("\n  ")
+    expect step[1].trim() == narration.block_list(after)
+    expect step[2] == dump.marked_rows(after, bytes)
+
+    follow(edit bytes, step[0])
+    expect bytes == after
+  }
+
+  expect paragraphs.last() == dump.changed_rows(bytes, exercise.start.bytes)
+}
+
+test "each sentence is true, and following them gives the answer" (recipe: Recipe) {
+  expect_true_working(recipe.exercise())
+}
+
+test "the sentences hold for a free between any neighbors, and for any malloc after it" {
+  (low, low_size) = each(("", 0), ("u8", 8), ("f8", 8), ("u4 f4", 8))
+  (high, high_size) = each(("", 0), ("u28", 28), ("f28", 28), ("f4 u24", 28))
+  blocks = "{low} u{48 - low_size - high_size} {high}"
+  for request in 1..=20 {
+    expect_true_working(sample(blocks, [:free(low_size + 1), :malloc(request)]))
+  }
+}
+
+test "the key gives each mistake that the model separates, with that mistake's answer" (
+  recipe: Recipe,
+) {
+  exercise = recipe.exercise()
+  spans = spans_of(exercise.start.blocks())
+  right = model.answer(spans, exercise.operations, none)
+  answers = Mistake.all.map(mistake => model.answer(spans, exercise.operations, mistake))
+  var expected = "ANSWER KEY {codes.encode(exercise)}\n\n{worked(exercise)}\n\nMISTAKES TESTED"
+  for index, mistake in Mistake.all {
+    answer = answers[index]
+    if answer == right or answers.count(other => other == answer) > 1 { continue }
+    rows = dump.changed_rows(answer, exercise.start.bytes)
+    expected.add("\n\n{mistake.label()}: {mistake.habit}\n\n{rows}")
+  }
+
+  expect key(exercise) == expected
 }
