@@ -5,7 +5,8 @@ misunderstanding produced a student's wrong bytes.
 
 An exercise is a 48-byte heap with a size tag at both ends of each block, and a few calls of malloc
 and free. Here are a [sheet](test/expected/sheet.txt), the [feedback](test/expected/feedback.txt) on
-a wrong answer to it, and the tutor's [key](test/expected/key.txt).
+a wrong answer to it, each mistake's [diagnosis](test/expected/diagnoses.txt), and the tutor's
+[key](test/expected/key.txt).
 
 ## Running it
 

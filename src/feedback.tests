@@ -1,5 +1,12 @@
-import ./heap { Heap }
-import ./samples { Recipe, layout, sample }
+import ./allocator { Outcome }
+import ./heap { Address, Heap }
+import ./model
+import ./narration
+import ./samples { Recipe, layout, sample, spans_of }
+
+const diagnoses_text: Str = embed "../test/expected/diagnoses.txt"
+
+fn example() -> Exercise { codes.decode("R450-34Q2-3GC") else panic("not a code") }
 
 fn report_on(exercise: Exercise, bytes: Image) -> Text {
   report(exercise, bytes, diagnosis.diagnose(exercise, bytes))
@@ -41,4 +48,110 @@ test "it points at the first step that went wrong" {
         instead of: [12 used][36 free]
       Rule 3: add the tags, and then pad up to a multiple of 4.
     """
+}
+
+// Returns the number of the first rule at which the two allocators part ways.
+fn broken_rule(mistake: Mistake, wrong: Outcome, right: Outcome) -> Int {
+  match (wrong, right) {
+    (:allocated(request, got), :allocated(_, due)) => {
+      if allocator.size_needed(request, mistake) != allocator.size_needed(request, none) {
+        return 3
+      }
+
+      if got?.chosen != due?.chosen { 4 } else { 5 }
+    }
+    (:released(got), :released(due)) => if got.merged != due.merged { 7 } else { 8 }
+    else => panic("both did the same call")
+  }
+}
+
+fn expect_true_explanation(exercise: Exercise, mistake: Mistake) {
+  spans = spans_of(exercise.start.blocks())
+  for index, operation in exercise.operations {
+    wrong = model.answer(spans, exercise.operations[..index + 1], mistake)
+    right = model.answer(spans, exercise.operations[..index + 1], none)
+    if wrong == right { continue }
+
+    var expected: List<Text> = [
+      "{mistake.label()}: {mistake.habit}",
+      "That first matters at step {index + 1}, {narration.call(operation)}.",
+    ]
+    if mistake != :stale_tags {
+      expected.push("  It gives:   {narration.block_list(wrong)}")
+      expected.push("  instead of: {narration.block_list(right)}")
+    }
+
+    expected.push(advice(mistake))
+    expect explain(exercise, mistake) == expected.join("\n  ")
+
+    got = exercise.steps(mistake)[index].outcome
+    due = exercise.steps(none)[index].outcome
+    expect advice(mistake).starts_with("Rule {broken_rule(mistake, got, due)}: ")
+    return
+  }
+}
+
+test "a diagnosis shows where the model goes wrong, and cites the rule broken there" (
+  recipe: Recipe,
+) {
+  for mistake in Mistake.all { expect_true_explanation(recipe.exercise(), mistake) }
+}
+
+fn printed_rule(number: Str) -> Text {
+  var rule = "", is_inside = false
+  for line in sheet.page(example()).lines() {
+    if not line.starts_with("   ") { is_inside = line.starts_with("{number}. ") }
+    if is_inside { rule.add(" {line.trim()}") }
+  }
+
+  rule
+}
+
+// What the advice has to say, and the words on the sheet that say the same.
+table correction(mistake: Mistake) -> (Str, Str) {
+  :no_padding          => ("pad up to a multiple of 4", "padded up to a multiple of 4")
+  :pad_first           => ("the tags are added first", "a footer, with that total padded")
+  :one_tag or :no_tags => ("both its header and its footer", "plus a header and a footer")
+  :best_fit            => ("the first free block", "the free block with the lowest address")
+  :no_split            => ("left over become a free block", "the rest become a free block")
+  :no_merge_next       => ("header just after a block", "with the next one if that's free")
+  :no_merge_previous   => ("footer just before a block", "with the previous one if that's free")
+  :no_merge            => ("both neighbors", "next one if that's free, and then with the previous")
+  :stale_tags          => ("blocks met become 00", "blocks met become 00")
+}
+
+test "the advice says what the rule that it cites does" {
+  mistake = each(Mistake.all)
+  expect_true_explanation(example(), mistake)
+
+  (advised, printed) = correction(mistake)
+  expect advice(mistake).contains(advised)
+  expect printed_rule(advice(mistake).cut(':').0.trim_prefix("Rule ")).contains(printed)
+}
+
+test "every mistake's diagnosis is worded as expected" {
+  paragraphs = Mistake.all.map(mistake => explain(example(), mistake))
+  expect paragraphs.join("\n\n") == diagnoses_text.trim_end()
+}
+
+test "feedback on a near miss marks its wrong bytes, and counts its causes" (
+  recipe: Recipe,
+  made: Mistake?,
+  slip: (Address, u8)?,
+) {
+  exercise = recipe.exercise()
+  right = model.answer(spans_of(exercise.start.blocks()), exercise.operations, none)
+  var bytes = exercise.answer(made)
+  if slip is some((at, byte)) { bytes[at] = byte }
+
+  text = report_on(exercise, bytes)
+  expect text.contains("Right!") == (bytes == right)
+  if bytes == right { return }
+
+  causes = Mistake.all.filter(mistake => exercise.answer(mistake) == bytes)
+  expect named_in(text) == causes
+  expect text.contains("each wrong byte:\n\n{dump.marked_rows(bytes, right)}\n\n")
+  expect text.contains("No diagnosis") == (causes.size == 0)
+  expect text.contains("with this mistake") == (causes.size == 1)
+  expect text.contains("can't tell them apart") == (causes.size > 1)
 }
