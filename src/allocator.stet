@@ -1,6 +1,8 @@
 // A first-fit allocator that splits blocks on malloc, and merges them on free. Given a mistake, it
 // gets that one step wrong every time, and does the rest by the rules.
-import ./heap { Address, Block, Heap, alignment, tag_bytes }
+import ./heap {
+  Address, Block, Heap, Image, alignment, blocks_never_overlap, has_block, tag_bytes, tiles,
+}
 import ./mistakes { Mistake }
 
 pub const max_request = 20
@@ -18,6 +20,20 @@ pub data Release { freed: Block, next: Block?, previous: Block?, merged: Block }
 // What an operation did. A malloc that found no room has no placement.
 pub type Outcome = allocated(request: Request, placement: Placement?) | released(Release)
 
+// Whether the pointer is that of a block that's in use.
+pub spec fn is_live(bytes: Image, pointer: Address) -> Bool {
+  pointer > 0 and tiles(bytes, 0, pointer - 1) and bytes[pointer - 1] >= 128
+}
+
+// Whether each block in use is still there and in use, unless it's the one that was freed.
+pub spec fn keeps_used_blocks(before: Image, after: Image, operation: Operation) -> Bool {
+  every block: Block {
+    if block.is_used and has_block(before, block) and operation != :free(block.start + 1) {
+      has_block(after, block)
+    }
+  }
+}
+
 pub fn size_needed(request: Request, mistake: Mistake?) -> Int {
   claim if mistake is none { result % 4 == 0 and request + 2 <= result < request + 2 + 4 }
 
@@ -31,8 +47,22 @@ pub fn size_needed(request: Request, mistake: Mistake?) -> Int {
 }
 
 fn find_room(heap: Heap, size: Int, mistake: Mistake?) -> Block? {
+  claim if result is some(chosen) {
+    has_block(heap.bytes, chosen) and not chosen.is_used and chosen.size >= size
+  }
+
+  claim never panics
+  claim terminates
+
   var smallest: Block? = none, next: Block? = heap.block_at(0)
   while next is some(block) {
+    invariant if next is some(pending) { has_block(heap.bytes, pending) }
+    invariant if smallest is some(best) {
+      has_block(heap.bytes, best) and not best.is_used and best.size >= size
+    }
+
+    decreases 48 - (next?.start else 48)
+
     if not block.is_used and block.size >= size {
       if mistake != :best_fit { return block }
       if smallest is not some(other) or block.size < other.size { smallest = block }
@@ -45,27 +75,19 @@ fn find_room(heap: Heap, size: Int, mistake: Mistake?) -> Block? {
 }
 
 fn malloc(edit heap: Heap, request: Request, mistake: Mistake?) -> Placement? {
+  claim keeps_used_blocks(old heap.bytes, heap.bytes, :malloc(request))
+  claim never panics
+  claim terminates
+
   size = size_needed(request, mistake)
   chosen = try find_room(heap, size, mistake)
-  spare = chosen.size - size
-  if spare < smallest_split or mistake == :no_split {
-    whole = Block { ..chosen, is_used: true }
-    heap.write_tags(whole)
-    return Placement { chosen, placed: whole, rest: none }
+  proof blocks_never_overlap(heap.bytes, chosen)
+  if chosen.size - size < smallest_split or mistake == :no_split {
+    return Placement { chosen, placed: heap.mark(chosen, is_used: true), rest: none }
   }
 
-  placed = Block { start: chosen.start, size, is_used: true }
-  rest = Block { start: placed.end(), size: spare, is_used: false }
-  heap.write_tags(placed)
-  heap.write_tags(rest)
+  (placed, rest) = heap.split(chosen, size)
   Placement { chosen, placed, rest }
-}
-
-fn merge(edit heap: Heap, low: Block, high: Block, mistake: Mistake?) -> Block {
-  merged = Block { start: low.start, size: low.size + high.size, is_used: false }
-  if mistake != :stale_tags { heap.erase_boundary(high.start) }
-  heap.write_tags(merged)
-  merged
 }
 
 fn if_free(neighbor: Block?) -> Block? {
@@ -74,25 +96,49 @@ fn if_free(neighbor: Block?) -> Block? {
 }
 
 fn free(edit heap: Heap, pointer: Address, mistake: Mistake?) -> Release {
-  freed = Block { ..heap.block_at(pointer - 1), is_used: false }
-  heap.write_tags(freed)
+  proved require is_live(heap.bytes, pointer)
+  claim keeps_used_blocks(old heap.bytes, heap.bytes, :free(pointer))
+  claim never panics
+
+  target = heap.block_at(pointer - 1)
+  proof blocks_never_overlap(heap.bytes, target)
+  freed = heap.mark(target, is_used: false)
 
   skips_next = mistake is some(:no_merge | :no_merge_next)
   skips_previous = mistake is some(:no_merge | :no_merge_previous)
   next = if skips_next { none } else { if_free(heap.block_after(freed)) }
   previous = if skips_previous { none } else { if_free(heap.block_before(freed)) }
+  proof if next is some(block) { blocks_never_overlap(heap.bytes, block) }
+  proof if previous is some(block) { blocks_never_overlap(heap.bytes, block) }
 
   // The order decides which stale tags are left, so it has to be the one in the printed rules.
+  erases = mistake != :stale_tags
   var merged = freed
-  if next is some(block) { merged = merge(edit heap, merged, block, mistake) }
-  if previous is some(block) { merged = merge(edit heap, block, merged, mistake) }
+  if next is some(block) { merged = heap.merge(merged, block, erases) }
+  if previous is some(block) { merged = heap.merge(block, merged, erases) }
   Release { freed, next, previous, merged }
 }
 
 // As in C, a free has to be given the pointer of a block that's in use.
 pub fn apply(edit heap: Heap, operation: Operation, mistake: Mistake?) -> Outcome {
+  proved require if operation is :free(pointer) { is_live(heap.bytes, pointer) }
+  claim keeps_used_blocks(old heap.bytes, heap.bytes, operation)
+  claim never panics
+  claim terminates
+
   match operation {
     :malloc(request) => :allocated(request, malloc(edit heap, request, mistake))
     :free(pointer) => :released(free(edit heap, pointer, mistake))
+  }
+}
+
+pub proof fn other_pointers_stay_live(before: Heap, after: Heap, operation: Operation) {
+  require keeps_used_blocks(before.bytes, after.bytes, operation)
+  claim every pointer: Address {
+    if is_live(before.bytes, pointer) and operation != :free(pointer) {
+      is_live(after.bytes, pointer)
+    }
+  } by {
+    prove has_block(after.bytes, before.block_at(pointer - 1))
   }
 }

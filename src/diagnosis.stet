@@ -14,6 +14,9 @@ pub fn diagnose(exercise: Exercise, bytes: Image) -> Verdict {
     every mistake: Mistake { causes.has(mistake) == (exercise.answer(mistake) == bytes) }
   }
 
+  claim never panics
+  claim terminates
+
   if bytes == exercise.answer(none) { return :right }
   :wrong(Mistake.all.filter(mistake => exercise.answer(mistake) == bytes))
 }

@@ -4,6 +4,17 @@ import ./heap { Block, Heap, Image, alignment, fills_heap }
 import ./mistakes { Mistake }
 
 pub type Exercise { pub readonly start: Heap, pub readonly operations: List<Operation> }
+  claim can_do(@start.bytes, @operations, 0)
+
+// Whether each free, after the first `done` operations, has a block in use to itself.
+pub spec fn can_do(bytes: Image, operations: [Operation], done: Size) -> Bool {
+  every index in done..operations.size {
+    if operations[index] is :free(pointer) {
+      allocator.is_live(bytes, pointer)
+        and every earlier in done..index { operations[earlier] != operations[index] }
+    }
+  }
+}
 
 // Returns whether the right allocator could have left these blocks.
 fn is_tidy(blocks: [Block]) -> Bool {
@@ -17,6 +28,15 @@ fn is_tidy(blocks: [Block]) -> Bool {
 // Only a block that's in use at the start may be freed, and only once. No mistake moves such a
 // block, so its pointer is good under every allocator.
 fn frees_are_valid(blocks: [Block], operations: [Operation]) -> Bool {
+  claim if result {
+    every index, operation in operations {
+      if operation is :free(pointer) {
+        blocks.any(block => block.is_used and block.pointer() == pointer)
+          and every earlier in 0..index { operations[earlier] != operation }
+      }
+    }
+  }
+
   for index, operation in operations {
     :free(pointer) = operation else continue
     is_live = blocks.any(block => block.is_used and block.pointer() == pointer)
@@ -36,8 +56,18 @@ pub fn Exercise.from_blocks(blocks: [Block], take operations: List<Operation>) -
 // Returns the bytes that an allocator with this mistake ends with. With none, it's the right
 // answer.
 pub fn Exercise.answer(self, mistake: Mistake?) -> Image {
+  claim never panics
+  claim terminates
+
   var heap = @start
-  for operation in @operations { _ = allocator.apply(edit heap, operation, mistake) }
+  for done, operation in @operations {
+    invariant can_do(heap.bytes, @operations, done)
+
+    spec before = heap
+    _ = allocator.apply(edit heap, operation, mistake)
+    proof allocator.other_pointers_stay_live(before, heap, operation)
+  }
+
   heap.bytes
 }
 
@@ -45,9 +75,16 @@ pub data Step { operation: Operation, outcome: Outcome, after: Heap }
 
 // Returns the working behind `answer`.
 pub fn Exercise.steps(self, mistake: Mistake?) -> List<Step> {
+  claim never panics
+  claim terminates
+
   var heap = copy @start, steps = List<Step>()
-  for operation in @operations {
+  for done, operation in @operations {
+    invariant can_do(heap.bytes, @operations, done)
+
+    spec before = heap
     outcome = allocator.apply(edit heap, operation, mistake)
+    proof allocator.other_pointers_stay_live(before, heap, operation)
     steps.push(Step { operation, outcome, after: heap })
   }
 

@@ -2,7 +2,7 @@
 // allows another operation only after many shorter ones have failed.
 import random { Rng }
 import ./allocator { Operation }
-import ./exercise { Exercise }
+import ./exercise { Exercise, can_do }
 import ./heap { Block, alignment, heap_size }
 import ./mistakes { Mistake }
 import ./slips
@@ -47,8 +47,12 @@ fn draw_exercise(edit rng: Rng, length: Int) -> Exercise {
 // else would suspect the sheet.
 fn runs_smoothly(exercise: Exercise, mistake: Mistake?) -> Bool {
   var heap = copy exercise.start
-  for operation in exercise.operations {
+  for done, operation in exercise.operations {
+    invariant can_do(heap.bytes, exercise.operations, done)
+
+    spec before = heap
     if allocator.apply(edit heap, operation, mistake) is :allocated(_, none) { return false }
+    proof allocator.other_pointers_stay_live(before, heap, operation)
   }
 
   heap != exercise.start
