@@ -4,6 +4,7 @@ import ./heap {
   Address, Block, Heap, Image, alignment, blocks_never_overlap, has_block, tag_bytes, tiles,
 }
 import ./mistakes { Mistake }
+import ./rules
 
 pub const max_request = 20
 pub const smallest_split = 4
@@ -36,6 +37,7 @@ pub spec fn keeps_used_blocks(before: Image, after: Image, operation: Operation)
 
 pub fn size_needed(request: Request, mistake: Mistake?) -> Int {
   claim if mistake is none { result % 4 == 0 and request + 2 <= result < request + 2 + 4 }
+  claim result == rules.needed(request, mistake)
 
   match mistake {
     some(:no_padding) => request + tag_bytes
@@ -47,8 +49,9 @@ pub fn size_needed(request: Request, mistake: Mistake?) -> Int {
 }
 
 fn find_room(heap: Heap, size: Int, mistake: Mistake?) -> Block? {
-  claim if result is some(chosen) {
-    has_block(heap.bytes, chosen) and not chosen.is_used and chosen.size >= size
+  claim match result {
+    some(chosen) => rules.is_choice(heap.bytes, chosen, size, mistake)
+    none => every block: Block { not rules.fits(heap.bytes, block, size) }
   }
 
   claim never panics
@@ -58,11 +61,20 @@ fn find_room(heap: Heap, size: Int, mistake: Mistake?) -> Block? {
   while next is some(block) {
     invariant if next is some(pending) { has_block(heap.bytes, pending) }
     invariant if smallest is some(best) {
-      has_block(heap.bytes, best) and not best.is_used and best.size >= size
+      mistake == :best_fit
+        and rules.fits(heap.bytes, best, size)
+        and best.start < (next?.start else 48)
+    }
+
+    invariant every seen: Block {
+      if seen.start < (next?.start else 48) and rules.fits(heap.bytes, seen, size) {
+        smallest is some(best) and rules.is_as_good(best, seen, mistake)
+      }
     }
 
     decreases 48 - (next?.start else 48)
 
+    proof blocks_never_overlap(heap.bytes, block)
     if not block.is_used and block.size >= size {
       if mistake != :best_fit { return block }
       if smallest is not some(other) or block.size < other.size { smallest = block }
@@ -75,6 +87,7 @@ fn find_room(heap: Heap, size: Int, mistake: Mistake?) -> Block? {
 }
 
 fn malloc(edit heap: Heap, request: Request, mistake: Mistake?) -> Placement? {
+  claim heap.bytes == rules.after_malloc(old heap.bytes, request, mistake)
   claim keeps_used_blocks(old heap.bytes, heap.bytes, :malloc(request))
   claim never panics
   claim terminates
@@ -97,6 +110,7 @@ fn if_free(neighbor: Block?) -> Block? {
 
 fn free(edit heap: Heap, pointer: Address, mistake: Mistake?) -> Release {
   proved require is_live(heap.bytes, pointer)
+  claim heap.bytes == rules.after_free(old heap.bytes, pointer, mistake)
   claim keeps_used_blocks(old heap.bytes, heap.bytes, :free(pointer))
   claim never panics
 
@@ -122,6 +136,7 @@ fn free(edit heap: Heap, pointer: Address, mistake: Mistake?) -> Release {
 // As in C, a free has to be given the pointer of a block that's in use.
 pub fn apply(edit heap: Heap, operation: Operation, mistake: Mistake?) -> Outcome {
   proved require if operation is :free(pointer) { is_live(heap.bytes, pointer) }
+  claim heap.bytes == rules.after_call(old heap.bytes, operation, mistake)
   claim keeps_used_blocks(old heap.bytes, heap.bytes, operation)
   claim never panics
   claim terminates

@@ -2,6 +2,7 @@
 import ./allocator { Operation, Outcome }
 import ./heap { Block, Heap, Image, alignment, fills_heap }
 import ./mistakes { Mistake }
+import ./rules
 
 pub type Exercise { pub readonly start: Heap, pub readonly operations: List<Operation> }
   claim can_do(@start.bytes, @operations, 0)
@@ -56,12 +57,14 @@ pub fn Exercise.from_blocks(blocks: [Block], take operations: List<Operation>) -
 // Returns the bytes that an allocator with this mistake ends with. With none, it's the right
 // answer.
 pub fn Exercise.answer(self, mistake: Mistake?) -> Image {
+  claim result == rules.after_calls(@start.bytes, @operations, mistake)
   claim never panics
   claim terminates
 
   var heap = @start
   for done, operation in @operations {
     invariant can_do(heap.bytes, @operations, done)
+    invariant heap.bytes == rules.after_calls(@start.bytes, @operations[..done], mistake)
 
     spec before = heap
     _ = allocator.apply(edit heap, operation, mistake)
@@ -75,12 +78,19 @@ pub data Step { operation: Operation, outcome: Outcome, after: Heap }
 
 // Returns the working behind `answer`.
 pub fn Exercise.steps(self, mistake: Mistake?) -> List<Step> {
+  claim result.size == @operations.size
+  claim every index, step in result {
+    step.operation == @operations[index]
+      and step.after.bytes == rules.after_calls(@start.bytes, @operations[..index + 1], mistake)
+  }
+
   claim never panics
   claim terminates
 
   var heap = copy @start, steps = List<Step>()
   for done, operation in @operations {
     invariant can_do(heap.bytes, @operations, done)
+    invariant heap.bytes == rules.after_calls(@start.bytes, @operations[..done], mistake)
 
     spec before = heap
     outcome = allocator.apply(edit heap, operation, mistake)

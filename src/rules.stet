@@ -1,0 +1,130 @@
+// The sheet's rules, by number, and what each mistake does instead. These are only for proofs: they
+// say what the bytes have to become, and allocator.stet is proved to give just that. They use their
+// own numbers and none of its code, so that one slip can't change both.
+import ./allocator { Operation, Request }
+import ./heap { Address, Block, Image, has_block, with_tags, without_boundary }
+import ./mistakes { Mistake }
+
+// Rules 1 and 2. The block whose header is at this address, if there's one.
+pub spec fn block_from(bytes: Image, start: Int) -> Block? {
+  claim if result is some(block) { has_block(bytes, block) and block.start == start }
+  claim every block: Block {
+    if has_block(bytes, block) and block.start == start { result == block }
+  }
+
+  if not (0 <= start < 48) { return none }
+  size = Int(bytes[start]) % 128
+  if size < 2 or start + size > 48 { return none }
+  block = Block { start, size, is_used: bytes[start] >= 128 }
+  if has_block(bytes, block) { block } else { none }
+}
+
+// The block that ends just before this address, if there's one.
+pub spec fn block_to(bytes: Image, end: Address) -> Block? {
+  claim if result is some(block) { has_block(bytes, block) and block.start + block.size == end }
+  claim every block: Block {
+    if has_block(bytes, block) and block.start + block.size == end { result == block }
+  }
+
+  if end == 0 { return none }
+  block = try block_from(bytes, end - bytes[end - 1] % 128)
+  if block.start + block.size == end { block } else { none }
+}
+
+spec fn padded(size: Int) -> Int { (size + 3) / 4 * 4 }
+
+// Rule 3.
+pub spec fn needed(request: Request, mistake: Mistake?) -> Int {
+  match mistake {
+    some(:no_padding) => request + 2
+    some(:pad_first) => padded(request) + 2
+    some(:one_tag) => padded(request + 1)
+    some(:no_tags) => padded(request)
+    else => padded(request + 2)
+  }
+}
+
+pub spec fn fits(bytes: Image, block: Block, size: Int) -> Bool {
+  has_block(bytes, block) and not block.is_used and block.size >= size
+}
+
+pub spec fn is_as_good(block: Block, other: Block, mistake: Mistake?) -> Bool {
+  if mistake == :best_fit and block.size != other.size {
+    block.size < other.size
+  } else {
+    block.start <= other.start
+  }
+}
+
+// Rule 4.
+pub spec fn is_choice(bytes: Image, block: Block, size: Int, mistake: Mistake?) -> Bool {
+  fits(bytes, block, size) and every other: Block {
+    if fits(bytes, other, size) { is_as_good(block, other, mistake) }
+  }
+}
+
+// Finds the block that rule 4 describes, by trying each address from `start` on.
+pub spec fn choice(bytes: Image, size: Int, mistake: Mistake?, start: Int) -> Block? {
+  decreases 48 - start
+  claim if result is some(block) { is_choice(bytes, block, size, mistake) }
+  claim every block: Block {
+    if block.start >= start and is_choice(bytes, block, size, mistake) { result == block }
+  }
+
+  if start >= 48 { return none }
+  if block_from(bytes, start) is some(block) and is_choice(bytes, block, size, mistake) {
+    return block
+  }
+
+  choice(bytes, size, mistake, start + 1)
+}
+
+// Rules 4 and 5.
+pub spec fn after_malloc(bytes: Image, request: Request, mistake: Mistake?) -> Image {
+  size = needed(request, mistake)
+  chosen = choice(bytes, size, mistake, 0) else return bytes
+  left_over = chosen.size - size
+  if left_over < 4 or mistake == :no_split {
+    return with_tags(bytes, Block { ..chosen, is_used: true })
+  }
+
+  placed = with_tags(bytes, Block { start: chosen.start, size, is_used: true })
+  with_tags(placed, Block { start: chosen.start + size, size: left_over, is_used: false })
+}
+
+// Rule 8. Merges the blocks that meet at this address, if both are free.
+pub spec fn after_merge(bytes: Image, boundary: Int, mistake: Mistake?) -> Image {
+  high = block_from(bytes, boundary) else return bytes
+  low = block_to(bytes, high.start) else return bytes
+  if low.is_used or high.is_used { return bytes }
+
+  cleared = if mistake == :stale_tags { bytes } else { without_boundary(bytes, low, high) }
+  with_tags(cleared, Block { start: low.start, size: low.size + high.size, is_used: false })
+}
+
+// Rules 6 and 7.
+pub spec fn after_free(bytes: Image, pointer: Address, mistake: Mistake?) -> Image {
+  block = block_from(bytes, pointer - 1) else return bytes
+  var after = with_tags(bytes, Block { ..block, is_used: false })
+  if mistake == :no_merge { return after }
+  if mistake != :no_merge_next {
+    after = after_merge(after, block.start + block.size, mistake)
+  }
+
+  if mistake != :no_merge_previous { after = after_merge(after, block.start, mistake) }
+  after
+}
+
+pub spec fn after_call(bytes: Image, operation: Operation, mistake: Mistake?) -> Image {
+  opaque
+
+  match operation {
+    :malloc(request) => after_malloc(bytes, request, mistake)
+    :free(pointer) => after_free(bytes, pointer, mistake)
+  }
+}
+
+pub spec fn after_calls(bytes: Image, operations: [Operation], mistake: Mistake?) -> Image {
+  last = operations.last() else return bytes
+  after_call(after_calls(bytes, operations[..operations.size - 1], mistake), last, mistake)
+}
