@@ -88,6 +88,7 @@ fn find_room(heap: Heap, size: Int, mistake: Mistake?) -> Block? {
 
 fn malloc(edit heap: Heap, request: Request, mistake: Mistake?) -> Placement? {
   claim heap.bytes == rules.after_malloc(old heap.bytes, request, mistake)
+  claim (result is none) == rules.lacks_room(old heap.bytes, :malloc(request), mistake)
   claim keeps_used_blocks(old heap.bytes, heap.bytes, :malloc(request))
   claim never panics
   claim terminates
@@ -137,6 +138,7 @@ fn free(edit heap: Heap, pointer: Address, mistake: Mistake?) -> Release {
 pub fn apply(edit heap: Heap, operation: Operation, mistake: Mistake?) -> Outcome {
   proved require if operation is :free(pointer) { is_live(heap.bytes, pointer) }
   claim heap.bytes == rules.after_call(old heap.bytes, operation, mistake)
+  claim (result is :allocated(_, none)) == rules.lacks_room(old heap.bytes, operation, mistake)
   claim keeps_used_blocks(old heap.bytes, heap.bytes, operation)
   claim never panics
   claim terminates

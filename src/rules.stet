@@ -128,3 +128,9 @@ pub spec fn after_calls(bytes: Image, operations: [Operation], mistake: Mistake?
   last = operations.last() else return bytes
   after_call(after_calls(bytes, operations[..operations.size - 1], mistake), last, mistake)
 }
+
+// Whether the call is a malloc that no free block is large enough for.
+pub spec fn lacks_room(bytes: Image, operation: Operation, mistake: Mistake?) -> Bool {
+  operation is :malloc(request)
+    and every block: Block { not fits(bytes, block, needed(request, mistake)) }
+}

@@ -5,6 +5,7 @@ import ./allocator { Operation }
 import ./exercise { Exercise, can_do }
 import ./heap { Block, alignment, heap_size }
 import ./mistakes { Mistake }
+import ./rules
 import ./slips
 
 const max_operations = 4
@@ -43,13 +44,31 @@ fn draw_exercise(edit rng: Rng, length: Int) -> Exercise {
   Exercise.from_blocks(blocks, operations) else panic("a drawn exercise is always valid")
 }
 
-// Returns whether every malloc finds room, and the heap ends up changed. A student who met anything
-// else would suspect the sheet.
+spec fn is_stuck_at(exercise: Exercise, index: Size, mistake: Mistake?) -> Bool {
+  operation = exercise.operations.get(index) else return false
+  bytes = rules.after_calls(exercise.start.bytes, exercise.operations[..index], mistake)
+  rules.lacks_room(bytes, operation, mistake)
+}
+
+// Whether every malloc finds room, and the heap ends up changed. A student who met anything else
+// would suspect the sheet.
+pub spec fn is_smooth(exercise: Exercise, mistake: Mistake?) -> Bool {
+  rules.after_calls(exercise.start.bytes, exercise.operations, mistake) != exercise.start.bytes
+    and every index in 0..exercise.operations.size { not is_stuck_at(exercise, index, mistake) }
+}
+
 fn runs_smoothly(exercise: Exercise, mistake: Mistake?) -> Bool {
+  claim result == is_smooth(exercise, mistake)
+
   var heap = copy exercise.start
   for done, operation in exercise.operations {
     invariant can_do(heap.bytes, exercise.operations, done)
 
+    invariant heap.bytes
+      == rules.after_calls(exercise.start.bytes, exercise.operations[..done], mistake)
+    invariant every index in 0..done { not is_stuck_at(exercise, index, mistake) }
+
+    prove is_stuck_at(exercise, done, mistake) == rules.lacks_room(heap.bytes, operation, mistake)
     spec before = heap
     if allocator.apply(edit heap, operation, mistake) is :allocated(_, none) { return false }
     proof allocator.other_pointers_stay_live(before, heap, operation)
@@ -65,7 +84,7 @@ pub fn find_exercise(wanted: [Mistake], seed: u64) -> Exercise? {
   }
 
   claim if result is some(found) {
-    runs_smoothly(found, none) and every mistake in wanted { runs_smoothly(found, mistake) }
+    is_smooth(found, none) and every mistake in wanted { is_smooth(found, mistake) }
   }
 
   claim if result is some(found) { slips.has_safe_code(found) }
