@@ -17,6 +17,9 @@ pub data Placement { chosen: Block, placed: Block, rest: Block? }
 
 // `freed` became part of `merged`, along with the neighbors that are given.
 pub data Release { freed: Block, next: Block?, previous: Block?, merged: Block }
+  where (next?.start else freed.end()) == freed.end()
+    and merged.start == freed.start - (previous?.size else 0)
+    and merged.end() == freed.end() + (next?.size else 0)
 
 // What an operation did. A malloc that found no room has no placement.
 pub type Outcome = allocated(request: Request, placement: Placement?) | released(Release)

@@ -5,7 +5,7 @@
 // each block, until the heap is full, one for each operation, and two check digits.
 import ./allocator { Operation, max_request }
 import ./exercise { Exercise }
-import ./heap { Block, alignment, heap_size }
+import ./heap { Address, Block, alignment, heap_size }
 
 // Crockford's alphabet, which leaves out the letters that are easily misread.
 const alphabet = "0123456789ABCDEFGHJKMNPQRSTVWXYZ"
@@ -34,11 +34,13 @@ fn remainder(digits: [Digit]) -> Int {
 }
 
 fn block_digit(block: Block) -> Digit {
+  require block.size % alignment == 0
+
   (block.size / alignment - 1) * 2 + if block.is_used { 1 } else { 0 }
 }
 
 // Returns none if the block would run past the heap's end.
-fn digit_block(digit: Digit, start: Int) -> Block? {
+fn digit_block(digit: Digit, start: Address) -> Block? {
   size = (digit / 2 + 1) * alignment
   if start + size > heap_size { none } else { Block { start, size, is_used: digit % 2 == 1 } }
 }
@@ -88,7 +90,10 @@ fn read_digits(code: Str) -> List<Digit>? {
 }
 
 pub fn encode(exercise: Exercise) -> Text {
-  spell(exercise.start.blocks().map(block_digit) + exercise.operations.map(operation_digit))
+  spell(
+    exercise.start.blocks().map(block => block_digit(block))
+      + exercise.operations.map(operation_digit)
+  )
 }
 
 pub fn decode(code: Str) -> Exercise? {

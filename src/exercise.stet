@@ -1,11 +1,14 @@
 // An exercise: a heap, and some operations to do on it.
 import ./allocator { Operation, Outcome }
-import ./heap { Block, Heap, Image, alignment, fills_heap }
+import ./heap { Block, Heap, Image, alignment, fills_heap, has_block }
 import ./mistakes { Mistake }
 import ./rules
 
 pub type Exercise { pub readonly start: Heap, pub readonly operations: List<Operation> }
   claim can_do(@start.bytes, @operations, 0)
+  claim every block: Block {
+    if has_block(@start.bytes, block) { block.size % 4 == 0 }
+  }
 
 // Whether each free, after the first `done` operations, has a block in use to itself.
 pub spec fn can_do(bytes: Image, operations: [Operation], done: Size) -> Bool {

@@ -23,6 +23,9 @@ table advice(mistake: Mistake) -> Str {
 
 // Shows the first step at which the mistake makes a difference.
 fn explain(exercise: Exercise, mistake: Mistake) -> Text {
+  proved require exercise.answer(mistake) != exercise.answer(none)
+  claim never panics
+
   right = exercise.steps(none)
   for index, step in exercise.steps(mistake) {
     expected = right[index].after

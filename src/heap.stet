@@ -103,7 +103,7 @@ fn write_tags(edit bytes: Image, block: Block) {
 
 pub fn Heap.new(blocks: [Block]) -> Heap {
   require fills_heap(blocks)
-  claim every block in blocks { has_block(result.bytes, block) }
+  claim every block: Block { has_block(result.bytes, block) == blocks.has(block) }
 
   var bytes: Image = [0; heap_size]
   for index, block in blocks {
@@ -116,6 +116,7 @@ pub fn Heap.new(blocks: [Block]) -> Heap {
     write_tags(edit bytes, block)
   }
 
+  proof no_room_for_others(bytes, blocks, blocks.size)
   Heap { bytes }
 }
 

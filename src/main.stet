@@ -1,4 +1,6 @@
 // The command line. Only this module reads or prints.
+must only panic explicitly
+
 import cli
 import io
 import ./codes

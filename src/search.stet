@@ -88,6 +88,7 @@ pub fn find_exercise(wanted: [Mistake], seed: u64) -> Exercise? {
   }
 
   claim if result is some(found) { slips.has_safe_code(found) }
+  claim terminates
 
   var rng = random.new(seed)
   for length in 1..=max_operations {

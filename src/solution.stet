@@ -3,7 +3,7 @@ import ./allocator { Placement, Release, Request }
 import ./codes
 import ./dump { address, hex }
 import ./exercise { Exercise }
-import ./heap { Block, Heap, alignment, tag_bytes }
+import ./heap { Address, Block, BlockSize, Heap, alignment, tag_bytes }
 import ./mistakes { Mistake }
 import ./sheet
 
@@ -41,7 +41,14 @@ fn explain_placement(placement: Placement?) -> List<Text> {
   ]
 }
 
-fn explain_merge(side: Str, low_size: Int, high_size: Int, boundary: Int) -> List<Text> {
+fn explain_merge(
+  side: Str,
+  low_size: BlockSize,
+  high_size: BlockSize,
+  boundary: Address,
+) -> List<Text> {
+  require boundary > 0
+
   [
     "The {side} block is free, so merge: {low_size} + {high_size} = {low_size + high_size} bytes.",
     "The tags where they met, at {address(boundary - 1)} and {address(boundary)}, become 00.",

@@ -97,3 +97,20 @@ proof fn retiling_keeps_others(before: Image, after: Image, area: Block) {
     }
   }
 }
+
+// Where the first `count` of these blocks lie, there's no other.
+proof fn no_room_for_others(bytes: Image, blocks: [Block], count: Int) {
+  require 0 <= count <= blocks.size, reach(blocks, 48)
+  require every block in blocks { has_block(bytes, block) }
+  decreases count
+  claim every other: Block {
+    if count > 0 and has_block(bytes, other) and other.start < blocks[count - 1].end() {
+      blocks.has(other)
+    }
+  }
+
+  if count > 0 {
+    no_room_for_others(bytes, blocks, count - 1)
+    blocks_never_overlap(bytes, blocks[count - 1])
+  }
+}
