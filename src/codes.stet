@@ -3,6 +3,8 @@
 //
 // Each character is a digit in base 32. The first tells the code's length. Then there's one for
 // each block, until the heap is full, one for each operation, and two check digits.
+part proofs/codes
+
 import ./allocator { Operation, max_request }
 import ./exercise { Exercise }
 import ./heap { Address, Block, alignment, heap_size }
@@ -27,7 +29,26 @@ fn length_digit(length: Size) -> Digit {
   lowest_length_digit + length % (base - lowest_length_digit)
 }
 
+spec fn remainder_of(digits: [Digit]) -> Int {
+  claim 0 <= result < 1021
+
+  last = digits.last() else return 1
+  (remainder_of(digits[..digits.size - 1]) * 32 + last) % 1021
+}
+
+// Whether these digits are a code as it's printed today.
+spec fn is_sealed(digits: [Digit]) -> Bool {
+  digits.size >= 3 and digits[0] == 24 + (digits.size - 3) % 8 and remainder_of(digits) == 0
+}
+
+// Whether they're one of those, or one of the first sheets' codes.
+spec fn is_accepted(digits: [Digit]) -> Bool {
+  is_sealed(digits) or (digits.size >= 3 and digits[0] < 24 and remainder_of(digits) == 0)
+}
+
 fn remainder(digits: [Digit]) -> Int {
+  claim result == remainder_of(digits)
+
   var rest = 1  // Starting from 1 makes leading zeros count.
   for digit in digits { rest = (rest * base + digit) % modulus }
   rest
@@ -60,14 +81,34 @@ fn digit_operation(digit: Digit) -> Operation {
   }
 }
 
-fn spell(contents: [Digit]) -> Text {
+// Adds the length and the check digits.
+fn seal(contents: [Digit]) -> List<Digit> {
+  claim is_sealed(result) and result[1..result.size - 2] == contents
+
   var digits: List<Digit> = [length_digit(contents.size)]
   digits.extend(contents)
-  check_value = (modulus - remainder(digits + [0, 0])) % modulus
-  digits.extend([check_value / base, check_value % base])
+  check_value = (modulus - remainder(digits) * base * base % modulus) % modulus
+  digits.push(check_value / base)
+  digits.push(check_value % base)
+  digits
+}
 
+// Returns the digits for the blocks and operations, or none if the length or the check is wrong.
+fn unseal(digits: [Digit]) -> List<Digit>? {
+  claim (result is not none) == is_accepted(digits)
+  claim if is_sealed(digits) {
+    result is some(contents) and contents == digits[1..digits.size - 2]
+  }
+
+  if digits.size < 3 or remainder(digits) != 0 { return none }
+  checked = digits[..digits.size - 2]
+  if checked[0] < lowest_length_digit { return checked }
+  if checked[0] == length_digit(checked.size - 1) { checked[1..] } else { none }
+}
+
+fn spell(contents: [Digit]) -> Text {
   var code = ""
-  for index, digit in digits {
+  for index, digit in seal(contents) {
     if index > 0 and index % group_size == 0 { code.push('-') }
     code.push(alphabet[digit])
   }
@@ -75,18 +116,11 @@ fn spell(contents: [Digit]) -> Text {
   code
 }
 
-// Returns the digits for the blocks and operations, or none if the length or the check is wrong.
 fn read_digits(code: Str) -> List<Digit>? {
   plain = code.upper_ascii().replace("-", "").replace("O", "0").replace("I", "1").replace("L", "1")
   var digits = List<Digit>()
   for character in plain.bytes { digits.push(try alphabet.bytes.find(character)) }
-
-  if digits.size < 3 or remainder(digits) != 0 { return none }
-  digits.truncate(digits.size - 2)
-  if digits[0] < lowest_length_digit { return digits }
-
-  first = digits.remove(0)
-  if first == length_digit(digits.size) { digits } else { none }
+  unseal(digits)
 }
 
 pub fn encode(exercise: Exercise) -> Text {
