@@ -49,6 +49,13 @@ test "each listed mistake can be asked for by that name" with scenarios {
   })
 }
 
+test "a mistake that isn't known is refused, and no sheet is printed" with scenarios {
+  with_tool(() => {
+    made = run_command("new -t no-merge -t worst-fit")
+    expect made.exit_code == 2 and made.stdout == ""
+  })
+}
+
 test "a sheet from before codes told their length is shown with its new code" with scenarios {
   with_tool(() => expect run_command("show 4503-4Q23-K8") == CommandResult { stdout: sheet_text })
 }

@@ -43,3 +43,43 @@ test "a line that can't be read is refused by its number" {
   )
   expect parse("00: 88 __\n\n{line}") fails BadLine { number: 3, problem }
 }
+
+type RowStart = Int where 0 <= it <= 50
+type Cells = List<u8?> where 1 <= it.size <= 6
+
+test "rows in any order set just their own bytes, unless one overlaps or runs over" (
+  rows: List<(RowStart, Cells)>,
+) {
+  var text = "", expected = sevens, covered = List<Int>()
+  for index, (start, cells) in rows {
+    words = cells.map(cell => if cell is some(byte) { byte.hex(2) } else { "__" })
+    text.add("{start.hex(2)}: {words.join(" ")}\n")
+    for offset, cell in cells {
+      at = start + offset
+      if at >= 48 or covered.has(at) {
+        problem = if at >= 48 { Problem.past_end } else { Problem.given_twice }
+        expect parse(text) fails BadLine { number: index + 1, problem }
+        return
+      }
+
+      covered.push(at)
+      expected[at] = cell else 7
+    }
+
+    expect parse(text) == expected
+  }
+}
+
+test "a word is only read as a byte or an address if it's two hex digits" {
+  characters = ["", "0", "2", "c", "F", "x", "g", "O", "_", "-", "+"]
+  for first in characters {
+    for second in characters {
+      for prefix in ["", "0x", "0X", "0x0x", "00"] {
+        word = "{prefix}{first}{second}"
+        digits = if word.lower_ascii().starts_with("0x") { word[2..] } else { word[..] }
+        is_byte = digits.size == 2 and digits.bytes.all(digit => "02cF".has(digit))
+        expect (parse_byte(word) is not none) == is_byte
+      }
+    }
+  }
+}
