@@ -67,6 +67,8 @@ pub fn Exercise.answer(self, mistake: Mistake?) -> Image {
   var heap = @start
   for done, operation in @operations {
     invariant can_do(heap.bytes, @operations, done)
+
+    // The heap is what the rules give for the calls so far.
     invariant heap.bytes == rules.after_calls(@start.bytes, @operations[..done], mistake)
 
     spec before = heap

@@ -107,7 +107,6 @@ pub fn Heap.new(blocks: [Block]) -> Heap {
 
   var bytes: Image = [0; heap_size]
   for index, block in blocks {
-    invariant tiles(bytes, 0, if index == 0 { 0 } else { blocks[index - 1].end() })
     invariant every done in 0..index {
       has_block(bytes, blocks[done]) and blocks[done].end() <= blocks[index - 1].end()
     }
@@ -164,9 +163,7 @@ pub fn Heap.blocks(self) -> List<Block> {
 
   var blocks = List<Block>(), next: Block? = @block_at(0)
   while next is some(block) {
-    invariant if next is some(pending) { has_block(@bytes, pending) }
     invariant reach(blocks, next?.start else 48) and blocks.size <= (next?.start else 48)
-    invariant every done in blocks { has_block(@bytes, done) }
     decreases 48 - (next?.start else 48)
 
     blocks.push(block)
@@ -184,7 +181,6 @@ pub fn Heap.mark(edit self, block: Block, is_used: Bool) -> Block {
 
   marked = Block { ..block, is_used }
   write_tags(edit @bytes, marked)
-  proof walk_passes(old @bytes, block)
   proof retiling_keeps_others(old @bytes, @bytes, block)
   marked
 }
@@ -204,11 +200,8 @@ pub fn Heap.split(edit self, block: Block, size: BlockSize) -> (Block, Block) {
   rest = Block { start: placed.end(), size: block.size - size, is_used: false }
   write_tags(edit @bytes, placed)
   write_tags(edit @bytes, rest)
-  prove tiles(@bytes, rest.start, block.end())
-  prove tiles(@bytes, block.start, block.end())
   proof walk_passes(old @bytes, block)
   proof retiling_keeps_others(old @bytes, @bytes, block)
-  proof walk_passes(@bytes, placed)
   (placed, rest)
 }
 
@@ -228,7 +221,6 @@ pub fn Heap.merge(edit self, low: Block, high: Block, erases: Bool) -> Block {
   }
 
   write_tags(edit @bytes, merged)
-  proof walk_passes(old @bytes, high)
   proof retiling_keeps_others(old @bytes, @bytes, merged)
   merged
 }

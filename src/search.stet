@@ -68,7 +68,6 @@ fn runs_smoothly(exercise: Exercise, mistake: Mistake?) -> Bool {
       == rules.after_calls(exercise.start.bytes, exercise.operations[..done], mistake)
     invariant every index in 0..done { not is_stuck_at(exercise, index, mistake) }
 
-    prove is_stuck_at(exercise, done, mistake) == rules.lacks_room(heap.bytes, operation, mistake)
     spec before = heap
     if allocator.apply(edit heap, operation, mistake) is :allocated(_, none) { return false }
     proof allocator.other_pointers_stay_live(before, heap, operation)

@@ -20,7 +20,11 @@ pub proof fn swapped_neighbors_are_refused(code: [Digit], at: Size) {
   claim not is_accepted(code[..at] + [code[at + 1]] + [code[at]] + code[at + 2..])
 
   rest = remainder_of(code[..at])
+
+  // The remainder after the first of the two as it's printed,
   prove remainder_of(code[..at + 1]) == (rest * 32 + code[at]) % 1021
+
+  // and as it's typed.
   prove remainder_of(code[..at] + [code[at + 1]]) == (rest * 32 + code[at + 1]) % 1021
   difference_lasts(code[..at + 2], code[..at] + [code[at + 1]] + [code[at]], code[at + 2..])
 }

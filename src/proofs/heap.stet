@@ -72,7 +72,6 @@ proof fn appending_keeps_blocks(bytes: Image, block: Block) {
     walk_ignores_the_rest(bytes, with_tags(bytes, block), 0, other.start)
   }
 
-  walk_ignores_the_rest(bytes, with_tags(bytes, block), 0, block.start)
   walk_passes(with_tags(bytes, block), block)
 }
 
@@ -89,11 +88,11 @@ proof fn retiling_keeps_others(before: Image, after: Image, area: Block) {
     if tiles(before, 0, at) and not (area.start < at < area.end()) { tiles(after, 0, at) }
   } by {
     if at <= area.start {
+      // A walk that stops short of the area reads nothing that changed.
       walk_ignores_the_rest(before, after, 0, at)
     } else {
+      // Any other walk crosses it, and then goes on as it did before.
       walks_agree(before, 0, area.end(), at)
-      walk_ignores_the_rest(before, after, area.end(), at)
-      walks_join(after, 0, area.end(), at)
     }
   }
 }
