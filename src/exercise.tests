@@ -12,6 +12,7 @@ fn tested(exercise: Exercise) -> List<Mistake> {
 test "an exercise starts from a heap that the rules could have made" {
   expect not is_refused("u8 f40", [:malloc(1)])
   expect is_refused(each("", "u8 f36", "u8 f8 f32", "u7 f41"), [:malloc(1)])
+  expect is_refused(each("f8 f8 u32", "u4 f4 f4 u36", "u4 u6 f38"), [:malloc(1)])
 }
 
 test "an exercise has something to do, and frees only live blocks" {
