@@ -1,7 +1,7 @@
 # Notes
 
 ## Open questions
-- Should the first sheets' codes, which don't start with one of R to Z, still be accepted? They don't tell their length, so they can break rule 6: about 3 in 4 turn into another exercise's code if a 0 is added at the end, and 1 in 40 if the wrong character is left out. We accept them, since a printed code keeps its meaning. `show` reprints such a sheet with a safe code.
+- Should the first sheets' codes, which don't start with one of R to Z, still be accepted? They don't tell their length, so they can break rule 6: about 3 in 4 turn into another exercise's code if a 0 is added at the end, and 1 in 40 if the wrong character is left out. We accept them, since a printed code keeps its meaning. `show` reprints such a sheet with a code that tells its length.
 - A tested mistake has to differ "from the others". Are those the other tested mistakes, or all that the program knows? We take the stricter reading, all of them, so a tested mistake is never confused with an untested one.
 - Should an answer that comes from two mistakes at once be diagnosed? The spec speaks of one mistake, so they're tried one at a time. An answer that none of them reproduces gets its wrong bytes marked and the worked solution, but no diagnosis.
 
@@ -12,6 +12,7 @@
 4. I'm only told that I made a mistake if that mistake gives exactly my bytes.
 5. A new exercise tests every mistake that I asked for.
 6. My answer is marked against the exercise on my sheet, as I wrote it. A slip in the code, or a line that can't be read, is refused and not guessed at.
+7. The worked solution's sentences lead me to the right answer, and a diagnosis cites the rule on my sheet that the mistake breaks.
 
 ## Other rules
 - A sheet doesn't say which mistakes it tests, since that would be a hint. The key does, and may list more than were asked for.

@@ -44,20 +44,46 @@ answer.
 
 ## What's proved, and what's tested
 
-Proved, for calls that return, and taking the allocators' answers as given:
-- The verdict is "right" exactly when the bytes that were read are the right allocator's.
-- The verdict on wrong bytes holds every known mistake that reproduces them, and no other.
+Proved for every exercise, of the right allocator and all ten mistaken ones:
+- Each call ends, and doesn't panic.
+- After it, blocks still fill the heap, each with the same tag at both ends. Every block that was
+  in use, and wasn't the one freed, is still in its place and in use.
+- The bytes after each call are exactly those that [src/rules.stet](src/rules.stet) gives. That file
+  restates the sheet's rules and the mistakes. Nothing but reading ties it to their English.
+
+Proved about marking, from the decoded exercise and the bytes that were read, up to the verdict:
+- There's always a verdict, and it's "right" exactly when the bytes are the rules' answer.
+- The verdict on wrong bytes holds every known mistake that reproduces them, and no other. Each of
+  those has a step at which it goes wrong, for the feedback to show.
 - A mistake counts as tested exactly when its answer differs from the right one and from every
   other mistake's. That answer is then diagnosed as that mistake alone.
 
-Checked on every call: a new exercise tests each mistake that was asked for. It's proved that the
-search can't skip that check. That it finds an exercise is only tested, and it's a random search,
-so a shorter one might exist.
+Proved about a code's digits, though not about turning them into characters or an exercise:
+- The digits that are printed pass the check. They fail it if one is wrong, added or left out, or
+  if two neighbors are swapped.
+- The first sheets' codes, which don't start with one of R to Z, are still read. They're proved
+  against a wrong digit and swapped neighbors, but **an added or lost character can turn one into
+  another exercise's code**. `heapquiz show` reprints such a sheet with a code that tells its length.
+
+No index, sum or range check in the program can fail, apart from the count of an answer's lines,
+which has 64 bits. One deliberate panic isn't ruled out: if the search drew an invalid exercise.
+All the proofs assume that memory doesn't run out.
+
+Checked on every call of `new`, and it's proved that the search ends and can't skip these checks:
+- The exercise tests each mistake that was asked for.
+- Every malloc finds room and the heap ends up changed, by the rules and under each such mistake.
+- The code doesn't become another exercise's if a character is moved, two groups are swapped, or a
+  stretch is left out, typed twice or typed backward. That the check tries all of those is only
+  tested.
 
 Only tested:
-- That the allocators do what the sheet and the list of mistakes say. The right one is compared
-  with a separate model for every operation on all 75,025 possible heaps, and the mistaken ones on
-  generated exercises. Nothing but reading ties the sheet's English to that model.
-- That a code gives back its exercise, and is refused if one character is wrong, added or left out,
-  or if two are swapped that are less than 68 apart. A new code has at most 19.
-- Reading answers, the exit codes, and all the text that's printed.
+- That the search finds an exercise. It's random, so a shorter one might exist.
+- That the allocators, and so rules.stet, agree with a separate model: the right one for every
+  operation on all 75,025 possible heaps, and the mistaken ones on generated exercises.
+- The worked solution, the key and the feedback, against that model on generated exercises. Writing
+  the bytes that the solution's sentences name gives the answer.
+- That each mistake's advice cites the rule that the mistake breaks, and shares a key phrase with
+  it or a paraphrase that the test lists.
+- That a code gives back its exercise, and is refused if two characters are swapped that are less
+  than 68 apart. A new code has at most 19.
+- Reading answers and the command line, the exit codes, and the rest of the text that's printed.
