@@ -95,6 +95,20 @@ test "an answer that can't be read isn't marked, and doesn't give away the solut
   })
 }
 
+test "a right answer with spaces in place of its __ isn't marked as wrong" with scenarios {
+  answer = """
+         +0 +1 +2 +3  +4 +5 +6 +7  +8 +9 +A +B  +C +D +E +F
+    00:  88                    88  88       00  00       88
+    10:  0C                    00  00       0C
+    """
+  with_tool(() => {
+    expect run_command("check {example}", input: answer) == CommandResult {
+      exit_code: 2,
+      stderr: "heapquiz: line 2: this has a wide gap; close it, or put __ for each byte in it\n",
+    }
+  })
+}
+
 fn number(digits: Str, radix: Int) -> Int {
   Int(digits.parse_digits(radix) else panic("not a number"))
 }
