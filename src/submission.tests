@@ -83,3 +83,31 @@ test "a word is only read as a byte or an address if it's two hex digits" {
     }
   }
 }
+
+// Lays out the first row as the sheet does, or with a tab before each cell as a spreadsheet does.
+fn row_with_empty_cells(cells: [u8?], has_tabs: Bool) -> Text {
+  var text = "00:"
+  for at, cell in cells {
+    text.add(if has_tabs { "\t" } else if at % 4 == 0 { "  " } else { " " })
+    if cell is some(byte) { text.add(byte.hex(2)) } else if not has_tabs { text.add("  ") }
+  }
+
+  text
+}
+
+type Columns = List<u8?> where it.size < 16
+
+test "a byte is read in its own column, or refused if an empty cell comes before it" (
+  earlier: Columns,
+  last: u8,
+  has_tabs: Bool,
+) {
+  text = row_with_empty_cells(earlier + [some(last), none], has_tabs)
+  if earlier.has(none) {
+    expect parse(text) fails BadLine { number: 1, .. }
+  } else {
+    var expected = sevens
+    for at, cell in earlier + [some(last)] { expected[at] = cell else panic("it's filled in") }
+    expect parse(text) == expected
+  }
+}
