@@ -28,8 +28,9 @@ and reads standard input if there's no FILE:
     17: 08   # its footer
     END
 
-Each line is an address and the bytes from there on, in hex. A byte that's `__` or left out hasn't
-changed. That answer comes back with its wrong bytes marked, a worked solution, and this:
+Each line is an address and the bytes from there on, in hex. A byte hasn't changed if it's `__`, or
+if no line reaches it. That answer comes back with its wrong bytes marked, a worked solution, and
+this:
 
     Diagnosis: an allocator with this mistake gives exactly your bytes.
 

@@ -1,7 +1,7 @@
 // Prints a heap's bytes as rows of hex.
 import ./heap { Address, Image, heap_size }
 
-const row_size = 16
+pub const row_size = 16
 
 pub const ruler = "+0 +1 +2 +3  +4 +5 +6 +7  +8 +9 +A +B  +C +D +E +F"
 pub const blank = "__"  // Stands for a byte that doesn't change.

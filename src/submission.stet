@@ -7,6 +7,7 @@ pub table Problem | message: LogLine {
   no_address      | "expected two hex digits and a colon first, as in 0C: 88"
   bad_byte        | "a byte is two hex digits, or __ if it doesn't change"
   no_bytes        | "expected a byte after the colon"
+  wide_gap        | "this has a wide gap; close it, or put __ for each byte in it"
   past_end        | "this goes past the end of the heap"
   given_twice     | "this covers an address that an earlier line did"
 }
@@ -27,10 +28,17 @@ fn parse_byte(word: [u8]) -> u8? {
   if digits.size == 2 { u8.of(try digits.parse_digits(16)) } else { none }
 }
 
+// A gap that's wider than the sheet's two spaces, or than one tab, may stand for bytes that don't
+// change. Whole rows have no room for any, so they can be spaced in any way.
+fn may_skip_bytes(cells: [u8]) -> Bool {
+  cells.words().count() % dump.row_size != 0 and cells.replace("\t", "  ").contains("   ")
+}
+
 fn Submission.add_row(edit self, row: [u8]) {
   (address, some(cells)) = row.cut(':') else fail Problem.no_address
   start = parse_byte(address.trim()) else fail Problem.no_address
   if cells.is_empty() { fail Problem.no_bytes }
+  if may_skip_bytes(cells) { fail Problem.wide_gap }
 
   var at = Int(start)
   for cell in cells.words() {

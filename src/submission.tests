@@ -12,6 +12,10 @@ test "the sheet's rows read back the same" (bytes: Image) {
   expect parse(dump.changed_rows(bytes, sevens)) == bytes
 }
 
+test "whole rows can be spaced more widely" (bytes: Image) {
+  expect parse(dump.rows(bytes).replace(" ", "    ")) == bytes
+}
+
 test "bytes that are blank or left out don't change" {
   var expected = sevens
   expected[0x0B] = 0x8C
@@ -36,6 +40,7 @@ test "a line that can't be read is refused by its number" {
     ("04: 140", Problem.bad_byte),
     ("04: +8", Problem.bad_byte),
     ("04: é", Problem.bad_byte),
+    ("04: 84   84", Problem.wide_gap),
     ("30: 00", Problem.past_end),
     ("2F: 00 __", Problem.past_end),
     ("00: 84", Problem.given_twice),
