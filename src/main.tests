@@ -109,6 +109,12 @@ test "a right answer with spaces in place of its __ isn't marked as wrong" with 
   })
 }
 
+test "a right answer is passed if its lines end with CR alone" with scenarios {
+  answer = "00: 88 __ __ __ __ __ __ 88 88 __ __ 00 00 __ __ 88 # two blocks\r"
+    + "10: 0C __ __ __ __ __ __ 00 00 __ __ 0C\r"
+  with_tool(() => expect run_command("check {example}", input: answer).exit_code == 0)
+}
+
 fn number(digits: Str, radix: Int) -> Int {
   Int(digits.parse_digits(radix) else panic("not a number"))
 }
