@@ -116,3 +116,11 @@ test "a byte is read in its own column, or refused if an empty cell comes before
     expect parse(text) == expected
   }
 }
+
+test "each line counts, whichever of Unicode's line breaks ends it" (bytes: Image) {
+  line_break = each("\n", "\r\n", "\r", "\u{B}", "\u{C}", "\u{85}", "\u{2028}", "\u{2029}")
+  ending = "{each("", " # a comment")}{line_break}"
+  text = dump.rows(bytes).replace("\n", ending)
+  expect parse(text) == bytes
+  expect parse("{text}{ending}88") fails BadLine { number: 5, problem: :no_address }
+}
