@@ -24,6 +24,6 @@
 - A mistake that the exercise doesn't test is still diagnosed if it gives the student's bytes. If several do, all are named.
 - A printed code keeps its meaning in later versions, though a seed may not. Every page shows the code in today's spelling. Codes ignore case and dashes, and read O as 0, and I or L as 1.
 - A slip in a new code is one character that's wrong, added, left out or moved, two characters or two groups that are swapped, or a stretch that's left out, typed twice or typed backward. The search passes over an exercise if one of those would turn its code into another's. Of other miscopyings, such as two wrong characters, fewer than 1 in 1,000 get through.
-- In an answer, an address or a byte is exactly two hex digits, in either case, with or without 0x. Blank lines, the sheet's column headings and anything after # are skipped.
+- In an answer, an address or a byte is exactly two hex digits, in either case, with or without 0x. Blank lines, the sheet's column headings and anything after # are skipped. Any of Unicode's line breaks ends a line, including CR alone.
 - A gap of more than two spaces or one tab before a byte might stand for bytes that don't change. So its line is refused, unless it gives whole rows of 16.
 - An answer with no rows, or that covers an address twice or runs past the heap, is refused without showing the solution.

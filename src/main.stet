@@ -50,7 +50,7 @@ fn read_answer(file: Path?, start: Image) -> Image {
   }
 
   var answer = Submission(start)
-  io.reader_or_stdin(file).each_line(line => answer.add_line(line))
+  io.reader_or_stdin(file).each_line(line => answer.add_lines(line))
   answer.bytes() else fail Refusal.empty_answer
 }
 

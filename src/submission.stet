@@ -3,6 +3,9 @@
 import ./dump
 import ./heap { Image, heap_size }
 
+// Besides LF, an editor may end a line with any of these, and a comment has to stop there.
+const other_line_breaks: [Str] = ["\r\n", "\r", "\u{B}", "\u{C}", "\u{85}", "\u{2028}", "\u{2029}"]
+
 pub table Problem | message: LogLine {
   no_address      | "expected two hex digits and a colon first, as in 0C: 88"
   bad_byte        | "a byte is two hex digits, or __ if it doesn't change"
@@ -50,11 +53,18 @@ fn Submission.add_row(edit self, row: [u8]) {
   }
 }
 
-pub fn Submission.add_line(edit self, line: [u8]) {
+fn Submission.add_line(edit self, line: [u8]) {
   @line_count += 1
   row = line.cut('#').0.trim()
   if row.is_empty() or row.replace(" ", "") == dump.ruler.bytes.replace(" ", "") { return }
   @add_row(row) catch problem { fail BadLine { number: @line_count, problem } }
+}
+
+// Adds whole lines, given without the last one's line break.
+pub fn Submission.add_lines(edit self, text: [u8]) {
+  var lines = copy text
+  for line_break in other_line_breaks { lines = lines.replace(line_break, "\n") }
+  for line in lines.split('\n') { @add_line(line) }
 }
 
 // Returns none if no row was given, since an empty file isn't a claim that nothing changes.

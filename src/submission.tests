@@ -2,7 +2,7 @@ const sevens: Image = [7; heap_size]
 
 fn parse(text: Str) -> Image? {
   var submission = Submission(sevens)
-  for line in text.lines() { submission.add_line(line) }
+  for line in text.lines() { submission.add_lines(line) }
   submission.bytes()
 }
 
