@@ -16,6 +16,11 @@ test "whole rows can be spaced more widely" (bytes: Image) {
   expect parse(dump.rows(bytes).replace(" ", "    ")) == bytes
 }
 
+test "the sheet's rows and headings can be spaced by tabs" (bytes: Image) {
+  expect parse(dump.rows(bytes).lines().map(line => line.words().list().join("\t")).join("\n"))
+    == bytes
+}
+
 test "bytes that are blank or left out don't change" {
   var expected = sevens
   expected[0x0B] = 0x8C
