@@ -53,10 +53,12 @@ fn Submission.add_row(edit self, row: [u8]) {
   }
 }
 
+fn without_spacing(text: [u8]) -> List<u8> { text.replace(" ", "").replace("\t", "") }
+
 fn Submission.add_line(edit self, line: [u8]) {
   @line_count += 1
   row = line.cut('#').0.trim()
-  if row.is_empty() or row.replace(" ", "") == dump.ruler.bytes.replace(" ", "") { return }
+  if row.is_empty() or without_spacing(row) == without_spacing(dump.ruler) { return }
   @add_row(row) catch problem { fail BadLine { number: @line_count, problem } }
 }
 
