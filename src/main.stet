@@ -11,6 +11,7 @@ import ./heap { Image }
 import ./mistakes { Mistake }
 import ./search
 import ./sheet
+import ./slips
 import ./solution
 import ./submission { BadLine, Submission }
 
@@ -37,6 +38,19 @@ table Refusal    | message: LogLine {
 }
 
 fn invent(options: NewOptions) -> Exercise {
+  // The exercise suits each mistake that was named, or all of them if none was.
+  claim if succeeds {
+    every mistake: Mistake {
+      if options.wanted.is_empty() or options.wanted.has(mistake) {
+        result.tests(mistake) and search.is_smooth(result, mistake)
+      }
+    }
+  }
+
+  claim if succeeds {
+    search.is_smooth(result, none) and slips.has_safe_code(result)
+  }
+
   wanted = if options.wanted.is_empty() { Mistake.all[..] } else { options.wanted[..] }
   seed = options.seed else Random.bytes(8).load_le64(0)
   search.find_exercise(wanted, seed) else fail Refusal.search_gave_up
