@@ -13,6 +13,34 @@ test "a code doesn't depend on case, dashes or look-alike letters" {
   expect decode(each("Y012-FNKA-F", "yol2fnkaf", "YOI2-FNKA-F")) == exercise
 }
 
+// Between them, these have every block and call that the search can draw.
+test "codes that were handed out keep their meaning" {
+  (code, exercise) = each(
+    ("S210-543R-325Z", sample("f8 u4 f4 u12 f12 u8", [:free(17), :malloc(4), :malloc(3)])),
+    ("R076-30N6-762", sample("f4 u16 f16 u8 f4", [:free(5), :malloc(7), :malloc(8)])),
+    ("T212-5030-S5BT-V", sample("f8 u4 f8 u12 f4 u8 f4", [:free(21), :malloc(6), :malloc(12)])),
+    ("V430-1210-1QA3-8S", sample("f12 u8 f4 u4 f8 u4 f4 u4", [:free(13), :malloc(11), :malloc(4)])),
+    ("Z234-17P8-T9", sample("f8 u8 f12 u4 u16", [:free(9), :malloc(9)])),
+    (
+      "X010-1410-1013-V048",
+      sample("f4 u4 f4 u4 f12 u4 f4 u4 f4 u4", [:malloc(4), :free(29), :malloc(1)]),
+    ),
+    (
+      "W016-1010-10W3-165",
+      sample("f4 u4 f16 u4 f4 u4 f4 u4 f4", [:free(33), :malloc(4), :malloc(2)]),
+    ),
+    ("Y612-704A-V", sample("f16 u4 f8 u16 f4", [:malloc(5)])),
+    ("T610-1030-1T90-F", sample("f16 u4 f4 u4 f4 u8 f4 u4", [:free(25), :malloc(10)])),
+    ("S410-1303-0XBC", sample("f12 u4 f4 u4 u8 f4 u8 f4", [:free(37)])),
+    ("V233-2101-0Y53-19", sample("f8 u8 u8 f8 u4 f4 u4 f4", [:free(41), :malloc(6), :malloc(4)])),
+    ("R430-161Q-DB6", sample("f12 u8 f4 u4 f16 u4", [:free(13), :malloc(14)])),
+    ("R012-561R-CRQ", sample("f4 u4 f8 u12 f16 u4", [:free(17), :malloc(13)])),
+    ("S430-3410-Z3EW", sample("f12 u8 f4 u8 f12 u4", [:malloc(1), :free(45), :malloc(4)])),
+    ("V321-1230-1M63-2F", sample("u8 f8 u4 u4 f8 u8 f4 u4", [:free(1), :malloc(7), :malloc(4)])),
+  )
+  expect decode(code) == exercise
+}
+
 // Spells a code as the first sheets did, with no digit for its length.
 fn first_spelling(code: Str) -> Text {
   plain = code.replace("-", "")
