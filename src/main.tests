@@ -2,6 +2,7 @@
 import server/scenarios { CommandResult, run_command }
 import ./allocator { Operation }
 import ./model { Span }
+import ./samples { Recipe }
 
 const example = "R450-34Q2-3GC"
 const sheet_text: Str = embed "../test/expected/sheet.txt"
@@ -138,6 +139,19 @@ fn answer_from(page: Str, mistake: Mistake?) -> Text {
   }
 
   "00: " + model.answer(spans, operations, mistake).map(byte => byte.hex(2)).join(" ")
+}
+
+test "any sheet gives all that its answer depends on, and its own code" (
+  recipe: Recipe,
+  mistake: Mistake?,
+) {
+  exercise = recipe.exercise()
+  page = sheet.page(exercise)
+  expect look_up(code_on(page)) == exercise and page.ends_with("check {code_on(page)}")
+
+  var answer = Submission(exercise.start.bytes)
+  answer.add_lines(answer_from(page, mistake))
+  expect answer.bytes() == exercise.answer(mistake)
 }
 
 test "a student who has only the sheet is passed, or told of their own mistake" with scenarios {
