@@ -52,6 +52,11 @@ fn frees_are_valid(blocks: [Block], operations: [Operation]) -> Bool {
 
 // Returns none if there's nothing to do, or if the printed rules wouldn't settle the answer.
 pub fn Exercise.from_blocks(blocks: [Block], take operations: List<Operation>) -> Exercise? {
+  claim if result is some(made) {
+    made.operations == old operations
+      and every block: Block { has_block(made.start.bytes, block) == blocks.has(block) }
+  }
+
   if operations.is_empty() or not is_tidy(blocks) { return none }
   if not frees_are_valid(blocks, operations) { return none }
   Exercise { start: Heap(blocks), operations }
