@@ -13,7 +13,7 @@ test "a code doesn't depend on case, dashes or look-alike letters" {
   expect decode(each("Y012-FNKA-F", "yol2fnkaf", "YOI2-FNKA-F")) == exercise
 }
 
-// Between them, these have every block and call that the search can draw.
+// Between them, these have every character, and every block and call that the search can draw.
 test "codes that were handed out keep their meaning" {
   (code, exercise) = each(
     ("S210-543R-325Z", sample("f8 u4 f4 u12 f12 u8", [:free(17), :malloc(4), :malloc(3)])),
@@ -37,6 +37,8 @@ test "codes that were handed out keep their meaning" {
     ("R012-561R-CRQ", sample("f4 u4 f8 u12 f16 u4", [:free(17), :malloc(13)])),
     ("S430-3410-Z3EW", sample("f12 u8 f4 u8 f12 u4", [:malloc(1), :free(45), :malloc(4)])),
     ("V321-1230-1M63-2F", sample("u8 f8 u4 u4 f8 u8 f4 u4", [:free(1), :malloc(7), :malloc(4)])),
+    ("Y703-07SJ-G", sample("u16 f4 u8 f4 u16", [:free(21)])),
+    ("R031-2710-0HK", sample("f4 u8 u4 f8 u16 u4 f4", [:malloc(1)])),
   )
   expect decode(code) == exercise
 }
