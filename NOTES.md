@@ -1,7 +1,9 @@
 # Notes
 
 ## Open questions
-- Should the first sheets' codes, which don't start with one of R to Z, still be accepted? They don't tell their length, so they can break rule 6: about 3 in 4 turn into another exercise's code if a 0 is added at the end, and 1 in 40 if the wrong character is left out. We accept them, since a printed code keeps its meaning. `show` reprints such a sheet with a code that tells its length.
+- Should the first sheets' codes, which don't start with one of R to Z, still be accepted? We accept them, since a printed code keeps its meaning, but they can break rule 6. About 7 in 10 turn into another exercise's code if a 0 is added at the end, 1 in 40 if the wrong character is left out, and 1 in 30 by a larger slip. Both codes may be on real sheets, as with 6343-063X-D0 and 6343-063X-D, so no check can tell which was meant. `show` reprints such a sheet with a code that tells its length, but 1 in 40 of those is still open to a larger slip. Only a sheet from today's `new` keeps rule 6.
+- Should `stale-tags` also cover a student who merges three blocks in one go? We follow rule 8, so its answer has the header that the first merge wrote: 10 at 0x0C for R450-34Q2-3GC. The worked solution skips that write, and a student who works as it does and leaves 0C there gets no diagnosis.
+- Should students be kept from the answers? We take the sheets to be practice, so anyone with a code can run `key`, and any answer that can be read gets the solution.
 - A tested mistake has to differ "from the others". Are those the other tested mistakes, or all that the program knows? We take the stricter reading, all of them, so a tested mistake is never confused with an untested one.
 - Should an answer that comes from two mistakes at once be diagnosed? The spec speaks of one mistake, so they're tried one at a time. An answer that none of them reproduces gets its wrong bytes marked and the worked solution, but no diagnosis.
 
@@ -18,12 +20,12 @@
 - A sheet doesn't say which mistakes it tests, since that would be a hint. The key does, and may list more than were asked for.
 - An exercise only frees blocks that are in use at its start, each at most once.
 - In a new exercise, every malloc finds room and the heap ends up changed, both by the rules and under each mistake that was asked for.
-- The search tries one operation, then two, and so on, and gives up with exit code 2 after four. Three are enough for all ten mistakes.
+- The search tries one operation, then two, and so on, and gives up with exit code 2 after four. Three are nearly always enough for all ten mistakes.
 - Sheets are drawn independently. Two that test all ten mistakes are the same about 1 time in 2,000.
 - A mistaken allocator makes its one mistake at every chance, and otherwise follows the printed rules in their order. So `stale-tags` leaves what marking the block, merging with the next and merging with the previous wrote. `best-fit` breaks a tie by the lowest address.
 - A mistake that the exercise doesn't test is still diagnosed if it gives the student's bytes. If several do, all are named.
 - A printed code keeps its meaning in later versions, though a seed may not. Every page shows the code in today's spelling. Codes ignore case and dashes, and read O as 0, and I or L as 1.
-- A slip in a new code is one character that's wrong, added, left out or moved, two characters or two groups that are swapped, or a stretch that's left out, typed twice or typed backward. The search passes over an exercise if one of those would turn its code into another's. Of other miscopyings, such as two wrong characters, fewer than 1 in 1,000 get through.
+- A slip in a code is one character that's wrong, added, left out or moved, two characters or two groups that are swapped, or a stretch that's left out, typed twice or typed backward. The search passes over an exercise if one of those would turn its code into another's. Of other miscopyings, such as two wrong characters, fewer than 1 in 1,000 get through.
 - In an answer, an address or a byte is exactly two hex digits, in either case, with or without 0x. Blank lines, the sheet's column headings and anything after # are skipped. Any of Unicode's line breaks ends a line, including CR alone.
 - A gap of more than two spaces or one tab before a byte might stand for bytes that don't change. So its line is refused, unless it gives whole rows of 16.
 - An answer with no rows, or that covers an address twice or runs past the heap, is refused without showing the solution.

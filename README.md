@@ -41,7 +41,7 @@ this:
       Rule 7: the header just after a block says whether the next one is free.
 
 `check` exits with 0 for a right answer, 1 for a wrong one, and 2 if it can't read the code or the
-answer.
+answer. Any command exits with 101 if it can't write its output.
 
 ## What's proved, and what's tested
 
@@ -64,7 +64,8 @@ Proved about a code's digits, though not about turning them into characters or a
   if two neighbors are swapped.
 - The first sheets' codes, which don't start with one of R to Z, are still read. They're proved
   against a wrong digit and swapped neighbors, but **an added or lost character can turn one into
-  another exercise's code**. `heapquiz show` reprints such a sheet with a code that tells its length.
+  another exercise's code**. `heapquiz show` reprints such a sheet with a code that tells its length,
+  but that code hasn't had the check for larger slips that's described below.
 
 No index, sum or range check in the program can fail, apart from the count of an answer's lines,
 which has 64 bits. One deliberate panic isn't ruled out: if the search drew an invalid exercise.
@@ -87,4 +88,5 @@ Only tested:
   it or a paraphrase that the test lists.
 - That a code gives back its exercise, and is refused if two characters are swapped that are less
   than 68 apart. A new code has at most 19.
+- That a sheet gives all that its answer depends on.
 - Reading answers and the command line, the exit codes, and the rest of the text that's printed.
