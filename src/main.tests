@@ -72,6 +72,16 @@ test "a mistyped code is refused" with scenarios {
   })
 }
 
+test "a first sheet's code with a stray 0 isn't taken for another exercise" with scenarios {
+  command = each("show", "check", "key")
+  with_tool(() => {
+    expect run_command("{command} 6343-063X-D0", input: "00: 88") == CommandResult {
+      exit_code: 2,
+      stderr: "heapquiz: that isn't an exercise's code; compare it with the sheet\n",
+    }
+  })
+}
+
 test "check marks the wrong bytes, names the mistake and shows the working" with scenarios {
   answer = "00: 88 __ __ __ __ __ __ 88 88 __ __ 00 00 __ __ 88\r\n10: 08\r\n17: 08"
   with_tool(() => {
