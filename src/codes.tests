@@ -89,12 +89,16 @@ test "a code with one wrong character, or two swapped, is refused" (recipe: Reci
 
 test "a code with a character added or left out is refused" (recipe: Recipe) {
   set_time_limit(120s)
-  code = encode(recipe.exercise()).replace("-", "")
-  for at in 0..=code.size {
-    for character in alphabet.chars { expect decode("{code[..at]}{character}{code[at..]}") is none }
-  }
+  printed = encode(recipe.exercise())
+  for code in [printed.replace("-", ""), first_spelling(printed)] {
+    for at in 0..=code.size {
+      for character in alphabet.chars {
+        expect decode("{code[..at]}{character}{code[at..]}") is none
+      }
+    }
 
-  for at in 0..code.size { expect decode("{code[..at]}{code[at + 1..]}") is none }
+    for at in 0..code.size { expect decode("{code[..at]}{code[at + 1..]}") is none }
+  }
 }
 
 test "a 0 at the end doesn't turn a code into another exercise's" {

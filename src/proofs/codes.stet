@@ -1,6 +1,12 @@
 // Proofs that a code's length and check digits catch each of the small slips.
 part of codes
 
+// Whether these digits could be on a sheet. That includes the first sheets, whose codes had the
+// same check digits, but started with a block.
+spec fn is_on_a_sheet(digits: [Digit]) -> Bool {
+  is_sealed(digits) or (digits.size >= 3 and digits[0] < 24 and remainder_of(digits) == 0)
+}
+
 proof fn difference_lasts(one: [Digit], other: [Digit], tail: [Digit]) {
   require remainder_of(one) != remainder_of(other)
   claim remainder_of(one + tail) != remainder_of(other + tail)
@@ -9,14 +15,14 @@ proof fn difference_lasts(one: [Digit], other: [Digit], tail: [Digit]) {
 }
 
 pub proof fn wrong_digit_is_refused(code: [Digit], at: Size, typed: Digit) {
-  require is_accepted(code), at < code.size, typed != code[at]
+  require is_on_a_sheet(code), at < code.size, typed != code[at]
   claim not is_accepted(code[..at] + [typed] + code[at + 1..])
 
   difference_lasts(code[..at + 1], code[..at] + [typed], code[at + 1..])
 }
 
 pub proof fn swapped_neighbors_are_refused(code: [Digit], at: Size) {
-  require is_accepted(code), at + 1 < code.size, code[at] != code[at + 1]
+  require is_on_a_sheet(code), at + 1 < code.size, code[at] != code[at + 1]
   claim not is_accepted(code[..at] + [code[at + 1]] + [code[at]] + code[at + 2..])
 
   rest = remainder_of(code[..at])
@@ -30,14 +36,14 @@ pub proof fn swapped_neighbors_are_refused(code: [Digit], at: Size) {
 }
 
 pub proof fn added_digit_is_refused(code: [Digit], at: Size, typed: Digit) {
-  require is_sealed(code), at <= code.size
+  require is_on_a_sheet(code), at <= code.size
   claim not is_accepted(code[..at] + [typed] + code[at..])
 
   difference_lasts([], [typed], code)
 }
 
 pub proof fn lost_digit_is_refused(code: [Digit], at: Size) {
-  require is_sealed(code), at < code.size
+  require is_on_a_sheet(code), at < code.size
   claim not is_accepted(code[..at] + code[at + 1..])
 
   difference_lasts([], code[..1], code[1..])
