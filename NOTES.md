@@ -1,7 +1,6 @@
 # Notes
 
 ## Open questions
-- Should the first sheets' codes, which don't start with one of R to Z, still be accepted? We accept them, since a printed code keeps its meaning, but they can break rule 6. About 7 in 10 turn into another exercise's code if a 0 is added at the end, 1 in 40 if the wrong character is left out, and 1 in 30 by a larger slip. Both codes may be on real sheets, as with 6343-063X-D0 and 6343-063X-D, so no check can tell which was meant. `show` reprints such a sheet with a code that tells its length, but 1 in 40 of those is still open to a larger slip. Only a sheet from today's `new` keeps rule 6.
 - Should `stale-tags` also cover a student who merges three blocks in one go? We follow rule 8, so its answer has the header that the first merge wrote: 10 at 0x0C for R450-34Q2-3GC. The worked solution skips that write, and a student who works as it does and leaves 0C there gets no diagnosis.
 - Should students be kept from the answers? We take the sheets to be practice, so anyone with a code can run `key`, and any answer that can be read gets the solution.
 - A tested mistake has to differ "from the others". Are those the other tested mistakes, or all that the program knows? We take the stricter reading, all of them, so a tested mistake is never confused with an untested one.
@@ -13,7 +12,7 @@
 3. Each mistake that an exercise claims to test gives a different answer from the right one, and from every other mistake.
 4. I'm only told that I made a mistake if that mistake gives exactly my bytes.
 5. A new exercise tests every mistake that I asked for.
-6. My answer is marked against the exercise on my sheet, as I wrote it. A slip in the code, or a line that can't be read, is refused and not guessed at.
+6. My answer is marked against the exercise on my sheet, as I wrote it. A code with one character wrong, added or left out is refused, with no exception for older codes. A line that can't be read is refused too, and not guessed at.
 7. The worked solution's sentences lead me to the right answer, and a diagnosis cites the rule on my sheet that the mistake breaks.
 
 ## Other rules
@@ -24,8 +23,8 @@
 - Sheets are drawn independently. Two that test all ten mistakes are the same about 1 time in 2,000.
 - A mistaken allocator makes its one mistake at every chance, and otherwise follows the printed rules in their order. So `stale-tags` leaves what marking the block, merging with the next and merging with the previous wrote. `best-fit` breaks a tie by the lowest address.
 - A mistake that the exercise doesn't test is still diagnosed if it gives the student's bytes. If several do, all are named.
-- A printed code keeps its meaning in later versions, though a seed may not. Every page shows the code in today's spelling. Codes ignore case and dashes, and read O as 0, and I or L as 1.
-- A slip in a code is one character that's wrong, added, left out or moved, two characters or two groups that are swapped, or a stretch that's left out, typed twice or typed backward. The search passes over an exercise if one of those would turn its code into another's. Of other miscopyings, such as two wrong characters, fewer than 1 in 1,000 get through.
+- A code that starts with one of R to Z keeps its meaning in later versions, though a seed may not. Any other is refused like any bad code, even one that's copied correctly from the first sheets. Codes ignore case and dashes, and read O as 0, and I or L as 1.
+- A code with two characters swapped is refused, unless they're a multiple of 68 apart. A larger slip is a character that's moved, two groups that are swapped, or a stretch that's left out, typed twice or typed backward. The search passes over an exercise if one of those would turn its code into another's, so they're only sure to be refused in a code that `new` prints. Of other miscopyings, such as two wrong characters, fewer than 1 in 1,000 get through.
 - In an answer, an address or a byte is exactly two hex digits, in either case, with or without 0x. Blank lines, the sheet's column headings and anything after # are skipped. Any of Unicode's line breaks ends a line, including CR alone.
 - A gap of more than two spaces or one tab before a byte might stand for bytes that don't change. So its line is refused, unless it gives whole rows of 16.
 - An answer with no rows, or that covers an address twice or runs past the heap, is refused without showing the solution.

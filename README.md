@@ -62,10 +62,8 @@ Proved about marking, from the decoded exercise and the bytes that were read, up
 Proved about a code's digits, though not about turning them into characters or an exercise:
 - The digits that are printed pass the check. They fail it if one is wrong, added or left out, or
   if two neighbors are swapped.
-- The first sheets' codes, which don't start with one of R to Z, are still read. They're proved
-  against a wrong digit and swapped neighbors, but **an added or lost character can turn one into
-  another exercise's code**. `heapquiz show` reprints such a sheet with a code that tells its length,
-  but that code hasn't had the check for larger slips that's described below.
+- Digits that don't start with one of R to Z never pass. So the first sheets' codes, which are
+  withdrawn, are refused, and none of those small slips turns one into a code that passes.
 
 No index, sum or range check in the program can fail, apart from the count of an answer's lines,
 which has 64 bits. One deliberate panic isn't ruled out: if the search drew an invalid exercise.
@@ -76,7 +74,8 @@ Checked on every call of `new`, and it's proved that the search ends and can't s
 - Every malloc finds room and the heap ends up changed, by the rules and under each such mistake.
 - The code doesn't become another exercise's if a character is moved, two groups are swapped, or a
   stretch is left out, typed twice or typed backward. That the check tries all of those is only
-  tested.
+  tested. **This promise about larger slips covers only the codes that `new` prints.** Other codes
+  are accepted without it, such as one that an earlier version printed for a first sheet.
 
 Only tested:
 - That the search finds an exercise. It's random, so a shorter one might exist.

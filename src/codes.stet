@@ -22,7 +22,7 @@ type Digit = Int where 0 <= it < base
 
 // Check digits can't tell that a character was added or left out: a multiple of the modulus is
 // still one with a 0 after it. So a code starts with one of R to Z, by its length. No block has
-// such a digit, which tells these codes from the first sheets', which start with a block.
+// such a digit, so the first sheets' codes, which start with a block, are all refused.
 const lowest_length_digit = 24
 
 fn length_digit(length: Size) -> Digit {
@@ -36,14 +36,9 @@ spec fn remainder_of(digits: [Digit]) -> Int {
   (remainder_of(digits[..digits.size - 1]) * 32 + last) % 1021
 }
 
-// Whether these digits are a code as it's printed today.
+// Whether these digits are a code as it's printed today. No others are accepted.
 spec fn is_sealed(digits: [Digit]) -> Bool {
   digits.size >= 3 and digits[0] == 24 + (digits.size - 3) % 8 and remainder_of(digits) == 0
-}
-
-// Whether they're one of those, or one of the first sheets' codes.
-spec fn is_accepted(digits: [Digit]) -> Bool {
-  is_sealed(digits) or (digits.size >= 3 and digits[0] < 24 and remainder_of(digits) == 0)
 }
 
 fn remainder(digits: [Digit]) -> Int {
@@ -95,15 +90,12 @@ fn seal(contents: [Digit]) -> List<Digit> {
 
 // Returns the digits for the blocks and operations, or none if the length or the check is wrong.
 fn unseal(digits: [Digit]) -> List<Digit>? {
-  claim (result is not none) == is_accepted(digits)
-  claim if is_sealed(digits) {
-    result is some(contents) and contents == digits[1..digits.size - 2]
-  }
+  claim (result is not none) == is_sealed(digits)
+  claim if result is some(contents) { contents == digits[1..digits.size - 2] }
 
   if digits.size < 3 or remainder(digits) != 0 { return none }
-  checked = digits[..digits.size - 2]
-  if checked[0] < lowest_length_digit { return checked }
-  if checked[0] == length_digit(checked.size - 1) { checked[1..] } else { none }
+  contents = digits[1..digits.size - 2]
+  if digits[0] == length_digit(contents.size) { contents } else { none }
 }
 
 fn spell(contents: [Digit]) -> Text {

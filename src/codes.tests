@@ -56,15 +56,13 @@ fn first_spelling(code: Str) -> Text {
   "{contents}{Char(alphabet[check_value / 32])}{Char(alphabet[check_value % 32])}"
 }
 
-test "the first sheets' codes keep their meaning" {
+test "the first sheets' codes are refused" {
   expect first_spelling("Y012-FNKA-F") == "012FNK5B"
-  expect decode(each("012F-NK5B", "ol2fnk5b", "OI2F-NK5B"))
-    == sample("f4 u4 f8 u32", [:free(5), :malloc(20)])
+  expect decode(each("012F-NK5B", "ol2fnk5b", "OI2F-NK5B", "-012F-NK5B")) is none
 }
 
-test "any exercise can be read in the first sheets' spelling" (recipe: Recipe) {
-  exercise = recipe.exercise()
-  expect decode(first_spelling(encode(exercise))) == exercise
+test "no exercise can be read in the first sheets' spelling" (recipe: Recipe) {
+  expect decode(first_spelling(encode(recipe.exercise()))) is none
 }
 
 test "a code with one wrong character, or two swapped, is refused" (recipe: Recipe) {
@@ -102,12 +100,17 @@ test "a code with a character added or left out is refused" (recipe: Recipe) {
 }
 
 test "a 0 at the end doesn't turn a code into another exercise's" {
-  // In the first spelling, each of these is one exercise without the 0, and another with it.
-  first = each("4503-4Q23-K8", "4141-2102-Y3S", "6343-063X-D0")
-  shorter = decode(first) else panic("it has to keep its meaning")
-  longer = decode("{first}0") else panic("it has to keep its meaning")
-  expect shorter != longer
-  for code in [encode(shorter), encode(longer)] {
+  // In the first spelling, each pair's codes differ only by that 0.
+  (shorter, longer) = each(
+    ("R450-34Q2-3GC", "S450-34Q2-3KQZ"),
+    ("S414-1210-2YKR", "T414-1210-2Y32-Q"),
+    ("Z634-3063-GP", "R634-3063-XA4"),
+    ("R634-3063-XA4", "S634-3063-XDFZ"),
+  )
+  expect first_spelling(longer) == "{first_spelling(shorter)}0"
+  expect decode(shorter) != decode(longer)
+  for code in [shorter, longer] {
+    expect decode(code) is not none and decode(first_spelling(code)) is none
     expect decode("{code}0") is none and decode(code[..code.size - 1]) is none
   }
 }

@@ -57,10 +57,6 @@ test "a mistake that isn't known is refused, and no sheet is printed" with scena
   })
 }
 
-test "a sheet from before codes told their length is shown with its new code" with scenarios {
-  with_tool(() => expect run_command("show 4503-4Q23-K8") == CommandResult { stdout: sheet_text })
-}
-
 test "a mistyped code is refused" with scenarios {
   command = each("show", "check", "key")
   typed = each("4503-4Q32-K8", "R450-34Q3-2GC", "R450-34Q2-3GC0")
@@ -72,10 +68,13 @@ test "a mistyped code is refused" with scenarios {
   })
 }
 
-test "a first sheet's code with a stray 0 isn't taken for another exercise" with scenarios {
+test "a first sheet's code is refused, with or without a stray 0" with scenarios {
   command = each("show", "check", "key")
+  typed = each("6343-063X-D0", "6343-063X-D", "4503-4Q23-K8")
+  answer = "00: 88 __ __ __ __ __ __ 88 88 __ __ 00 00 __ __ 88\n"
+    + "10: 0C __ __ __ __ __ __ 00 00 __ __ 0C\n"
   with_tool(() => {
-    expect run_command("{command} 6343-063X-D0", input: "00: 88") == CommandResult {
+    expect run_command("{command} {typed}", input: answer) == CommandResult {
       exit_code: 2,
       stderr: "heapquiz: that isn't an exercise's code; compare it with the sheet\n",
     }

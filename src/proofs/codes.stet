@@ -16,14 +16,14 @@ proof fn difference_lasts(one: [Digit], other: [Digit], tail: [Digit]) {
 
 pub proof fn wrong_digit_is_refused(code: [Digit], at: Size, typed: Digit) {
   require is_on_a_sheet(code), at < code.size, typed != code[at]
-  claim not is_accepted(code[..at] + [typed] + code[at + 1..])
+  claim not is_sealed(code[..at] + [typed] + code[at + 1..])
 
   difference_lasts(code[..at + 1], code[..at] + [typed], code[at + 1..])
 }
 
 pub proof fn swapped_neighbors_are_refused(code: [Digit], at: Size) {
   require is_on_a_sheet(code), at + 1 < code.size, code[at] != code[at + 1]
-  claim not is_accepted(code[..at] + [code[at + 1]] + [code[at]] + code[at + 2..])
+  claim not is_sealed(code[..at] + [code[at + 1]] + [code[at]] + code[at + 2..])
 
   rest = remainder_of(code[..at])
 
@@ -37,14 +37,14 @@ pub proof fn swapped_neighbors_are_refused(code: [Digit], at: Size) {
 
 pub proof fn added_digit_is_refused(code: [Digit], at: Size, typed: Digit) {
   require is_on_a_sheet(code), at <= code.size
-  claim not is_accepted(code[..at] + [typed] + code[at..])
+  claim not is_sealed(code[..at] + [typed] + code[at..])
 
   difference_lasts([], [typed], code)
 }
 
 pub proof fn lost_digit_is_refused(code: [Digit], at: Size) {
   require is_on_a_sheet(code), at < code.size
-  claim not is_accepted(code[..at] + code[at + 1..])
+  claim not is_sealed(code[..at] + code[at + 1..])
 
   difference_lasts([], code[..1], code[1..])
 }
