@@ -92,6 +92,18 @@ test "check marks the wrong bytes, names the mistake and shows the working" with
   })
 }
 
+test "stale tags are diagnosed after three blocks are merged in one go" with scenarios {
+  answer = """
+    00: 88 __ __ __  __ __ __ 88  88 __ __ __  0C __ __ 88
+    10: 0C __ __ __  __ __ __ 0C  __ __ __ 0C  __ __ __ __
+    """
+  with_tool(() => {
+    marked = run_command("check {example}", input: answer)
+    expect marked.exit_code == 1
+    expect marked.stdout.contains("\nstale-tags: leaves the old tags inside a merged block\n")
+  })
+}
+
 test "an answer that can't be read isn't marked, and doesn't give away the solution"
     with scenarios {
   (file, input, message) = each(
