@@ -1,3 +1,4 @@
+import ./diagnosis
 import ./heap { Image }
 import ./model
 import ./narration
@@ -80,8 +81,27 @@ test "the sentences hold for a free between any neighbors, and for any malloc af
   (high, high_size) = each(("", 0), ("u28", 28), ("f28", 28), ("f4 u24", 28))
   blocks = "{low} u{48 - low_size - high_size} {high}"
   for request in 1..=20 {
-    expect_true_working(sample(blocks, [:free(low_size + 1), :malloc(request)]))
+    exercise = sample(blocks, [:free(low_size + 1), :malloc(request)])
+    expect_true_working(exercise)
+    expect_stale_tags_recognized(exercise)
   }
+}
+
+// Works as the solution does, but skips each sentence that clears the tags where blocks met.
+fn expect_stale_tags_recognized(exercise: Exercise) {
+  var bytes = exercise.start.bytes
+  for line in worked(exercise).lines() {
+    if line.starts_with("  ") and not line.contains("become 00") { follow(edit bytes, line) }
+  }
+
+  if bytes == exercise.answer(none) { return }
+  verdict = diagnosis.diagnose(exercise, bytes)
+  expect verdict is :wrong(causes) and causes.has(:stale_tags)
+  if exercise.tests(:stale_tags) { expect verdict == :wrong([:stale_tags]) }
+}
+
+test "following the solution, but clearing no tags, is recognized as stale-tags" (recipe: Recipe) {
+  expect_stale_tags_recognized(recipe.exercise())
 }
 
 test "the key gives each mistake that the model separates, with that mistake's answer" (
