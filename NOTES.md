@@ -1,7 +1,6 @@
 # Notes
 
 ## Open questions
-- Should `stale-tags` also cover a student who merges three blocks in one go? We follow rule 8, so its answer has the header that the first merge wrote: 10 at 0x0C for R450-34Q2-3GC. The worked solution skips that write, and a student who works as it does and leaves 0C there gets no diagnosis.
 - Should students be kept from the answers? We take the sheets to be practice, so anyone with a code can run `key`, and any answer that can be read gets the solution.
 - A tested mistake has to differ "from the others". Are those the other tested mistakes, or all that the program knows? We take the stricter reading, all of them, so a tested mistake is never confused with an untested one.
 - Should an answer that comes from two mistakes at once be diagnosed? The spec speaks of one mistake, so they're tried one at a time. An answer that none of them reproduces gets its wrong bytes marked and the worked solution, but no diagnosis.
@@ -9,8 +8,8 @@
 ## Rules that must always hold
 1. An exercise has exactly one right answer, and I can work it out from my sheet alone.
 2. I'm told that I'm right when my bytes are that answer, and only then.
-3. Each mistake that an exercise claims to test gives a different answer from the right one, and from every other mistake.
-4. I'm only told that I made a mistake if that mistake gives exactly my bytes.
+3. Each answer of a mistake that an exercise claims to test differs from the right one, and from each answer of every other known mistake. So if I make that mistake, in either of its ways, I'm told of it alone.
+4. I'm told of a mistake exactly when my bytes are wrong and one of its ways of working gives them.
 5. A new exercise tests every mistake that I asked for.
 6. My answer is marked against the exercise on my sheet, as I wrote it. A code with one character wrong, added or left out is refused, with no exception for older codes. A line that can't be read is refused too, and not guessed at.
 7. The worked solution's sentences lead me to the right answer, and a diagnosis cites the rule on my sheet that the mistake breaks.
@@ -18,10 +17,11 @@
 ## Other rules
 - A sheet doesn't say which mistakes it tests, since that would be a hint. The key does, and may list more than were asked for.
 - An exercise only frees blocks that are in use at its start, each at most once.
-- In a new exercise, every malloc finds room and the heap ends up changed, both by the rules and under each mistake that was asked for.
+- In a new exercise, every malloc finds room and the heap ends up changed, both by the rules and under each mistake that was asked for, in each of its ways.
 - The search tries one operation, then two, and so on, and gives up with exit code 2 after four. Three are nearly always enough for all ten mistakes.
 - Sheets are drawn independently. Two that test all ten mistakes are the same about 1 time in 2,000.
-- A mistaken allocator makes its one mistake at every chance, and otherwise follows the printed rules in their order. So `stale-tags` leaves what marking the block, merging with the next and merging with the previous wrote. `best-fit` breaks a tie by the lowest address.
+- A mistaken allocator makes its one mistake at every chance, and otherwise follows the printed rules in their order. `best-fit` breaks a tie by the lowest address.
+- Only `stale-tags` has two ways of working, which differ when a freed block has a free block on both sides. In turn, it marks the block free, and merges it with the next and then the previous, writing new tags each time. In one go, it marks the block free, and then writes only the final block's tags. A student keeps to one way for the whole exercise, so an answer that mixes them gets no diagnosis.
 - A mistake that the exercise doesn't test is still diagnosed if it gives the student's bytes. If several do, all are named.
 - A code that starts with one of R to Z keeps its meaning in later versions, though a seed may not. Any other is refused like any bad code, even one that's copied correctly from the first sheets. Codes ignore case and dashes, and read O as 0, and I or L as 1.
 - A code with two characters swapped is refused, unless they're a multiple of 68 apart. A larger slip is a character that's moved, two groups that are swapped, or a stretch that's left out, typed twice or typed backward. The search passes over an exercise if one of those would turn its code into another's, so they're only sure to be refused in a code that `new` prints. Of other miscopyings, such as two wrong characters, fewer than 1 in 1,000 get through.

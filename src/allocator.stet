@@ -3,7 +3,7 @@
 import ./heap {
   Address, Block, Heap, Image, alignment, blocks_never_overlap, has_block, tag_bytes, tiles,
 }
-import ./mistakes { Mistake }
+import ./mistakes { Mistake, Way }
 import ./rules
 
 pub const max_request = 20
@@ -112,9 +112,9 @@ fn if_free(neighbor: Block?) -> Block? {
   if block.is_used { none } else { block }
 }
 
-fn free(edit heap: Heap, pointer: Address, mistake: Mistake?) -> Release {
+fn free(edit heap: Heap, pointer: Address, mistake: Mistake?, way: Way) -> Release {
   proved require is_live(heap.bytes, pointer)
-  claim heap.bytes == rules.after_free(old heap.bytes, pointer, mistake)
+  claim heap.bytes == rules.after_free(old heap.bytes, pointer, mistake, way)
   claim keeps_used_blocks(old heap.bytes, heap.bytes, :free(pointer))
   claim never panics
 
@@ -129,8 +129,12 @@ fn free(edit heap: Heap, pointer: Address, mistake: Mistake?) -> Release {
   proof if next is some(block) { blocks_never_overlap(heap.bytes, block) }
   proof if previous is some(block) { blocks_never_overlap(heap.bytes, block) }
 
-  // The order decides which stale tags are left, so it has to be the one in the printed rules.
   erases = mistake != :stale_tags
+  if not erases and way == :in_one_go and previous is some(first) and next is some(last) {
+    return Release { freed, next, previous, merged: heap.merge_across(first, last) }
+  }
+
+  // The order decides which stale tags are left, so it has to be the one in the printed rules.
   var merged = freed
   if next is some(block) { merged = heap.merge(merged, block, erases) }
   if previous is some(block) { merged = heap.merge(block, merged, erases) }
@@ -138,9 +142,14 @@ fn free(edit heap: Heap, pointer: Address, mistake: Mistake?) -> Release {
 }
 
 // As in C, a free has to be given the pointer of a block that's in use.
-pub fn apply(edit heap: Heap, operation: Operation, mistake: Mistake?) -> Outcome {
+pub fn apply(
+  edit heap: Heap,
+  operation: Operation,
+  mistake: Mistake?,
+  way: Way = :in_turn,
+) -> Outcome {
   proved require if operation is :free(pointer) { is_live(heap.bytes, pointer) }
-  claim heap.bytes == rules.after_call(old heap.bytes, operation, mistake)
+  claim heap.bytes == rules.after_call(old heap.bytes, operation, mistake, way)
   claim (result is :allocated(_, none)) == rules.lacks_room(old heap.bytes, operation, mistake)
   claim keeps_used_blocks(old heap.bytes, heap.bytes, operation)
   claim never panics
@@ -148,7 +157,7 @@ pub fn apply(edit heap: Heap, operation: Operation, mistake: Mistake?) -> Outcom
 
   match operation {
     :malloc(request) => :allocated(request, malloc(edit heap, request, mistake))
-    :free(pointer) => :released(free(edit heap, pointer, mistake))
+    :free(pointer) => :released(free(edit heap, pointer, mistake, way))
   }
 }
 

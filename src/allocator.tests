@@ -1,8 +1,8 @@
 import ./samples { layout }
 
-fn after(start: Str, operation: Operation, mistake: Mistake? = none) -> Heap {
+fn after(start: Str, operation: Operation, mistake: Mistake? = none, way: Way = :in_turn) -> Heap {
   var heap = Heap(layout(start))
-  _ = apply(edit heap, operation, mistake)
+  _ = apply(edit heap, operation, mistake, way)
   heap
 }
 
@@ -52,4 +52,14 @@ test "each mistake about free" {
   expect after("f4 u4 f40", :free(5), :no_merge_previous) == Heap(layout("f4 f44"))
   expect after("f4 u4 f40", :free(5), :no_merge) == Heap(layout("f4 f4 f40"))
   expect after("f4 u4 f40", :free(5), :stale_tags).bytes[..9] == [48, 0, 0, 4, 44, 0, 0, 4, 40]
+}
+
+test "a merge in one go leaves the freed block's own size in its header" {
+  expect after("f4 u4 f40", :free(5), :stale_tags, :in_one_go).bytes[..9]
+    == [48, 0, 0, 4, 4, 0, 0, 4, 40]
+}
+
+test "the two ways only differ between two free blocks" {
+  blocks = each("u4 u4 u40", "f4 u4 u40", "u4 u4 f40", "f4 u44")
+  expect after(blocks, :free(5), :stale_tags, :in_one_go) == after(blocks, :free(5), :stale_tags)
 }

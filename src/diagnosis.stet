@@ -1,7 +1,7 @@
 // Decides whether an answer is right, and which mistakes explain it if it isn't.
 import ./exercise { Exercise }
 import ./heap { Image }
-import ./mistakes { Mistake }
+import ./mistakes { Mistake, Way }
 
 pub type Verdict = right | wrong(causes: List<Mistake>)
 
@@ -9,23 +9,26 @@ pub type Verdict = right | wrong(causes: List<Mistake>)
 pub fn diagnose(exercise: Exercise, bytes: Image) -> Verdict {
   claim (result is :right) == (bytes == exercise.answer(none))
 
-  // A mistake is named if it reproduces the student's bytes, and only then.
+  // A mistake is named if one of its ways of working gives the student's bytes, and only then.
   claim if result is :wrong(causes) {
-    every mistake: Mistake { causes.has(mistake) == (exercise.answer(mistake) == bytes) }
+    every mistake: Mistake {
+      causes.has(mistake) == any way in mistake.ways() { exercise.answer(mistake, way) == bytes }
+    }
   }
 
   claim never panics
   claim terminates
 
   if bytes == exercise.answer(none) { return :right }
-  :wrong(Mistake.all.filter(mistake => exercise.answer(mistake) == bytes))
+  :wrong(Mistake.all.filter(mistake => exercise.way_to(bytes, mistake) is not none))
 }
 
-// A student who makes a tested mistake is never passed, or blamed for another one.
-pub proof fn tested_mistake_is_recognized(exercise: Exercise, made: Mistake) {
-  require exercise.tests(made)
+// A student who makes a tested mistake, in any of its ways, is never passed, or blamed for another
+// one.
+pub proof fn tested_mistake_is_recognized(exercise: Exercise, made: Mistake, way: Way) {
+  require exercise.tests(made), made.ways().has(way)
 
-  claim if diagnose(exercise, exercise.answer(made)) returns verdict {
+  claim if diagnose(exercise, exercise.answer(made, way)) returns verdict {
     verdict is :wrong(causes) and causes.has(made) and every cause in causes { cause == made }
   }
 }

@@ -1,7 +1,7 @@
 // An exercise: a heap, and some operations to do on it.
 import ./allocator { Operation, Outcome }
 import ./heap { Block, Heap, Image, alignment, fills_heap, has_block }
-import ./mistakes { Mistake }
+import ./mistakes { Mistake, Way }
 import ./rules
 
 pub type Exercise { pub readonly start: Heap, pub readonly operations: List<Operation> }
@@ -64,8 +64,8 @@ pub fn Exercise.from_blocks(blocks: [Block], take operations: List<Operation>) -
 
 // Returns the bytes that an allocator with this mistake ends with. With none, it's the right
 // answer.
-pub fn Exercise.answer(self, mistake: Mistake?) -> Image {
-  claim result == rules.after_calls(@start.bytes, @operations, mistake)
+pub fn Exercise.answer(self, mistake: Mistake?, way: Way = :in_turn) -> Image {
+  claim result == rules.after_calls(@start.bytes, @operations, mistake, way)
   claim never panics
   claim terminates
 
@@ -74,10 +74,10 @@ pub fn Exercise.answer(self, mistake: Mistake?) -> Image {
     invariant can_do(heap.bytes, @operations, done)
 
     // The heap is what the rules give for the calls so far.
-    invariant heap.bytes == rules.after_calls(@start.bytes, @operations[..done], mistake)
+    invariant heap.bytes == rules.after_calls(@start.bytes, @operations[..done], mistake, way)
 
     spec before = heap
-    _ = allocator.apply(edit heap, operation, mistake)
+    _ = allocator.apply(edit heap, operation, mistake, way)
     proof allocator.other_pointers_stay_live(before, heap, operation)
   }
 
@@ -87,11 +87,12 @@ pub fn Exercise.answer(self, mistake: Mistake?) -> Image {
 pub data Step { operation: Operation, outcome: Outcome, after: Heap }
 
 // Returns the working behind `answer`.
-pub fn Exercise.steps(self, mistake: Mistake?) -> List<Step> {
+pub fn Exercise.steps(self, mistake: Mistake?, way: Way = :in_turn) -> List<Step> {
   claim result.size == @operations.size
   claim every index, step in result {
     step.operation == @operations[index]
-      and step.after.bytes == rules.after_calls(@start.bytes, @operations[..index + 1], mistake)
+      and step.after.bytes
+        == rules.after_calls(@start.bytes, @operations[..index + 1], mistake, way)
   }
 
   claim never panics
@@ -100,10 +101,10 @@ pub fn Exercise.steps(self, mistake: Mistake?) -> List<Step> {
   var heap = copy @start, steps = List<Step>()
   for done, operation in @operations {
     invariant can_do(heap.bytes, @operations, done)
-    invariant heap.bytes == rules.after_calls(@start.bytes, @operations[..done], mistake)
+    invariant heap.bytes == rules.after_calls(@start.bytes, @operations[..done], mistake, way)
 
     spec before = heap
-    outcome = allocator.apply(edit heap, operation, mistake)
+    outcome = allocator.apply(edit heap, operation, mistake, way)
     proof allocator.other_pointers_stay_live(before, heap, operation)
     steps.push(Step { operation, outcome, after: heap })
   }
@@ -111,13 +112,36 @@ pub fn Exercise.steps(self, mistake: Mistake?) -> List<Step> {
   steps
 }
 
-// Returns whether the mistake gives an answer of its own, which neither the right allocator nor
+// Returns a way of making the mistake that ends with these bytes, if there's one.
+pub fn Exercise.way_to(self, bytes: Image, mistake: Mistake) -> Way? {
+  claim match result {
+    some(way) => mistake.ways().has(way) and @answer(mistake, way) == bytes
+    none => every way in mistake.ways() { @answer(mistake, way) != bytes }
+  }
+
+  claim never panics
+  claim terminates
+
+  for way in mistake.ways() {
+    if @answer(mistake, way) == bytes { return way }
+  }
+
+  none
+}
+
+// Returns whether each of the mistake's answers is its own, which neither the right allocator nor
 // any other mistake gives.
 pub fn Exercise.tests(self, mistake: Mistake) -> Bool {
-  claim result
-    == (@answer(mistake) != @answer(none)
-      and every other: Mistake { other == mistake or @answer(other) != @answer(mistake) })
+  claim result == every way in mistake.ways() {
+    @answer(mistake, way) != @answer(none) and every other: Mistake {
+      other == mistake
+        or every other_way in other.ways() { @answer(other, other_way) != @answer(mistake, way) }
+    }
+  }
 
-  answer = @answer(mistake)
-  answer != @answer(none) and Mistake.all.all(other => other == mistake or @answer(other) != answer)
+  mistake.ways().all(way => {
+    answer = @answer(mistake, way)
+    answer != @answer(none)
+      and Mistake.all.all(other => other == mistake or @way_to(answer, other) is none)
+  })
 }

@@ -41,9 +41,11 @@ test "a mistake isn't tested if another gives the same answer" {
 test "every allocator agrees with the model" (recipe: Recipe) {
   exercise = recipe.exercise()
   spans = spans_of(exercise.start.blocks())
-  expect exercise.answer(none) == model.answer(spans, exercise.operations, none)
-  for mistake in Mistake.all {
-    expect exercise.answer(mistake) == model.answer(spans, exercise.operations, mistake)
+  for way in Way.all {
+    expect exercise.answer(none, way) == model.answer(spans, exercise.operations, none, way)
+    for mistake in Mistake.all {
+      expect exercise.answer(mistake, way) == model.answer(spans, exercise.operations, mistake, way)
+    }
   }
 }
 

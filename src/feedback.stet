@@ -21,13 +21,15 @@ table advice(mistake: Mistake) -> Str {
   :stale_tags          => "Rule 8: the two tags where merged blocks met become 00."
 }
 
-// Shows the first step at which the mistake makes a difference.
-fn explain(exercise: Exercise, mistake: Mistake) -> Text {
-  proved require exercise.answer(mistake) != exercise.answer(none)
+// Shows the first step at which the mistake makes a difference, on its way to the student's bytes.
+fn explain(exercise: Exercise, mistake: Mistake, bytes: Image) -> Text {
+  proved require bytes != exercise.answer(none)
+  proved require any way in mistake.ways() { exercise.answer(mistake, way) == bytes }
   claim never panics
 
+  way = exercise.way_to(bytes, mistake) else panic("a diagnosed mistake gives these bytes")
   right = exercise.steps(none)
-  for index, step in exercise.steps(mistake) {
+  for index, step in exercise.steps(mistake, way) {
     expected = right[index].after
     if step.after == expected { continue }
 
@@ -68,7 +70,7 @@ pub fn report(exercise: Exercise, bytes: Image, verdict: Verdict) -> Text {
       paragraphs.push("Not right yet. This is your heap, with ^^ under each wrong byte:")
       paragraphs.push(dump.marked_rows(bytes, exercise.answer(none)))
       paragraphs.push(introduction(causes.size))
-      for mistake in causes { paragraphs.push(explain(exercise, mistake)) }
+      for mistake in causes { paragraphs.push(explain(exercise, mistake, bytes)) }
     }
   }
 

@@ -1,5 +1,6 @@
 import ./allocator { Outcome }
 import ./heap { Address, Heap }
+import ./mistakes { Way }
 import ./model
 import ./narration
 import ./samples { Recipe, layout, sample, spans_of }
@@ -19,14 +20,15 @@ fn named_in(text: Str) -> List<Mistake> {
 test "feedback names the mistakes that give its bytes, and ends with the solution" (
   recipe: Recipe,
   made: Mistake?,
+  way: Way,
 ) {
   exercise = recipe.exercise()
-  bytes = exercise.answer(made)
+  bytes = exercise.answer(made, way)
   text = report_on(exercise, bytes)
   is_right = bytes == exercise.answer(none)
   expect text.contains("Right!") == is_right
-  expect named_in(text)
-    == Mistake.all.filter(other => not is_right and exercise.answer(other) == bytes)
+  causes = model.causes(spans_of(exercise.start.blocks()), exercise.operations, bytes)
+  expect named_in(text) == causes.filter(_ => not is_right)
   expect text.ends_with(solution.worked(exercise))
 }
 
@@ -41,7 +43,8 @@ test "two mistakes at once get no diagnosis" {
 }
 
 test "it points at the first step that went wrong" {
-  expect explain(sample("u8 f40", [:free(1), :malloc(9), :malloc(1)]), :no_padding) == """
+  exercise = sample("u8 f40", [:free(1), :malloc(9), :malloc(1)])
+  expect explain(exercise, :no_padding, exercise.answer(:no_padding)) == """
     no-padding: forgets to pad a block's size
       That first matters at step 2, malloc(9).
         It gives:   [11 used][37 free]
@@ -65,10 +68,10 @@ fn broken_rule(mistake: Mistake, wrong: Outcome, right: Outcome) -> Int {
   }
 }
 
-fn expect_true_explanation(exercise: Exercise, mistake: Mistake) {
+fn expect_true_explanation(exercise: Exercise, mistake: Mistake, way: Way) {
   spans = spans_of(exercise.start.blocks())
   for index, operation in exercise.operations {
-    wrong = model.answer(spans, exercise.operations[..index + 1], mistake)
+    wrong = model.answer(spans, exercise.operations[..index + 1], mistake, way)
     right = model.answer(spans, exercise.operations[..index + 1], none)
     if wrong == right { continue }
 
@@ -82,9 +85,9 @@ fn expect_true_explanation(exercise: Exercise, mistake: Mistake) {
     }
 
     expected.push(advice(mistake))
-    expect explain(exercise, mistake) == expected.join("\n  ")
+    expect explain(exercise, mistake, exercise.answer(mistake, way)) == expected.join("\n  ")
 
-    got = exercise.steps(mistake)[index].outcome
+    got = exercise.steps(mistake, way)[index].outcome
     due = exercise.steps(none)[index].outcome
     expect advice(mistake).starts_with("Rule {broken_rule(mistake, got, due)}: ")
     return
@@ -94,7 +97,9 @@ fn expect_true_explanation(exercise: Exercise, mistake: Mistake) {
 test "a diagnosis shows where the model goes wrong, and cites the rule broken there" (
   recipe: Recipe,
 ) {
-  for mistake in Mistake.all { expect_true_explanation(recipe.exercise(), mistake) }
+  for mistake in Mistake.all {
+    for way in mistake.ways() { expect_true_explanation(recipe.exercise(), mistake, way) }
+  }
 }
 
 fn printed_rule(number: Str) -> Text {
@@ -122,7 +127,7 @@ table correction(mistake: Mistake) -> (Str, Str) {
 
 test "the advice says what the rule that it cites does" {
   mistake = each(Mistake.all)
-  expect_true_explanation(example(), mistake)
+  for way in mistake.ways() { expect_true_explanation(example(), mistake, way) }
 
   (advised, printed) = correction(mistake)
   expect advice(mistake).contains(advised)
@@ -130,25 +135,28 @@ test "the advice says what the rule that it cites does" {
 }
 
 test "every mistake's diagnosis is worded as expected" {
-  paragraphs = Mistake.all.map(mistake => explain(example(), mistake))
+  way = each(Way.all)
+  paragraphs =
+    Mistake.all.map(mistake => explain(example(), mistake, example().answer(mistake, way)))
   expect paragraphs.join("\n\n") == diagnoses_text.trim_end()
 }
 
 test "feedback on a near miss marks its wrong bytes, and counts its causes" (
   recipe: Recipe,
   made: Mistake?,
+  way: Way,
   slip: (Address, u8)?,
 ) {
   exercise = recipe.exercise()
   right = model.answer(spans_of(exercise.start.blocks()), exercise.operations, none)
-  var bytes = exercise.answer(made)
+  var bytes = exercise.answer(made, way)
   if slip is some((at, byte)) { bytes[at] = byte }
 
   text = report_on(exercise, bytes)
   expect text.contains("Right!") == (bytes == right)
   if bytes == right { return }
 
-  causes = Mistake.all.filter(mistake => exercise.answer(mistake) == bytes)
+  causes = model.causes(spans_of(exercise.start.blocks()), exercise.operations, bytes)
   expect named_in(text) == causes
   expect text.contains("each wrong byte:\n\n{dump.marked_rows(bytes, right)}\n\n")
   expect text.contains("No diagnosis") == (causes.size == 0)

@@ -225,6 +225,20 @@ pub fn Heap.merge(edit self, low: Block, high: Block, erases: Bool) -> Block {
   merged
 }
 
+// Makes one free block of these two and all that's between them. It only writes that block's tags.
+pub fn Heap.merge_across(edit self, first: Block, last: Block) -> Block {
+  require first.end() <= last.start
+  proved require has_block(@bytes, first) and has_block(@bytes, last)
+  claim result == Block { start: first.start, size: last.end() - first.start, is_used: false }
+  claim @bytes == with_tags(old @bytes, result)
+  claim has_block(@bytes, result) and keeps_others(old @bytes, @bytes, result)
+
+  merged = Block { start: first.start, size: last.end() - first.start, is_used: false }
+  write_tags(edit @bytes, merged)
+  proof retiling_keeps_others(old @bytes, @bytes, merged)
+  merged
+}
+
 // Whether each block that's wholly outside `area` is still there afterward.
 pub spec fn keeps_others(before: Image, after: Image, area: Block) -> Bool {
   every other: Block {

@@ -42,13 +42,14 @@ fn invent(options: NewOptions) -> Exercise {
   claim if succeeds {
     every mistake: Mistake {
       if options.wanted.is_empty() or options.wanted.has(mistake) {
-        result.tests(mistake) and search.is_smooth(result, mistake)
+        result.tests(mistake)
+          and every way in mistake.ways() { search.is_smooth(result, mistake, way) }
       }
     }
   }
 
   claim if succeeds {
-    search.is_smooth(result, none) and slips.has_safe_code(result)
+    search.is_smooth(result, none, :in_turn) and slips.has_safe_code(result)
   }
 
   wanted = if options.wanted.is_empty() { Mistake.all[..] } else { options.wanted[..] }

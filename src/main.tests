@@ -1,6 +1,7 @@
 // These tests run the real main on a simulated machine.
 import server/scenarios { CommandResult, run_command }
 import ./allocator { Operation }
+import ./mistakes { Way }
 import ./model { Span }
 import ./samples { Recipe }
 
@@ -142,7 +143,7 @@ fn number(digits: Str, radix: Int) -> Int {
 }
 
 // Answers as a student would, from what's printed on the page and nothing else.
-fn answer_from(page: Str, mistake: Mistake?) -> Text {
+fn answer_from(page: Str, mistake: Mistake?, way: Way = :in_turn) -> Text {
   lines = page.lines().map(line => line.trim())
   var bytes = List<Int>(), spans = List<Span>(), operations = List<Operation>()
   for line in lines {
@@ -159,7 +160,7 @@ fn answer_from(page: Str, mistake: Mistake?) -> Text {
     spans.push(Span { size: tag % 128, is_used: tag >= 128 })
   }
 
-  "00: " + model.answer(spans, operations, mistake).map(byte => byte.hex(2)).join(" ")
+  "00: " + model.answer(spans, operations, mistake, way).map(byte => byte.hex(2)).join(" ")
 }
 
 test "any sheet gives all that its answer depends on, and its own code" (
@@ -177,13 +178,14 @@ test "any sheet gives all that its answer depends on, and its own code" (
 
 test "a student who has only the sheet is passed, or told of their own mistake" with scenarios {
   seed = each(2, 3)
+  way = each(Way.all)
   with_tool(() => {
     page = run_command("new --seed {seed}").stdout
-    right = run_command("check {code_on(page)}", input: answer_from(page, none))
+    right = run_command("check {code_on(page)}", input: answer_from(page, none, way))
     expect right.exit_code == 0 and right.stdout.contains("Right!")
 
     for made in Mistake.all {
-      wrong = run_command("check {code_on(page)}", input: answer_from(page, made))
+      wrong = run_command("check {code_on(page)}", input: answer_from(page, made, way))
       expect wrong.exit_code == 1
       expect Mistake.all.filter(mistake => wrong.stdout.contains("\n{mistake.label()}:")) == [made]
     }

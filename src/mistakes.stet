@@ -14,3 +14,15 @@ pub table Mistake   | habit: Str {
 
 // Returns the name as it's typed on the command line.
 pub fn Mistake.label(self) -> Text { @name.replace("_", "-") }
+
+// How a freed block is merged with free blocks on both sides: with new tags for each merge, or
+// only for the final block. A student keeps to one way for a whole exercise.
+pub type Way = in_turn | in_one_go
+
+// Returns the ways of working that can give different bytes. The tags of the first merge only
+// matter to someone who leaves them behind.
+pub fn Mistake.ways(self) -> [Way] {
+  claim every way: Way { result.has(way) == (way == :in_turn or self == :stale_tags) }
+
+  if self == :stale_tags { Way.all[..] } else { Way.all[..1] }
+}

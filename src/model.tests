@@ -1,11 +1,11 @@
 // A plain model of the printed rules and the mistakes. It works on a list of sizes, never reads a
 // tag, and calls none of the real code.
 import ./allocator { Operation }
-import ./mistakes { Mistake }
+import ./mistakes { Mistake, Way }
 
 pub data Span { size: Int, is_used: Bool }
 
-type Model { spans: List<Span>, mistake: Mistake?, bytes: [u8; 48] = [0; 48] }
+type Model { spans: List<Span>, mistake: Mistake?, way: Way, bytes: [u8; 48] = [0; 48] }
 
 fn Model.draw(edit self) {
   if @mistake != :stale_tags { @bytes = [0; 48] }
@@ -45,7 +45,7 @@ fn Model.join_if_free(edit self, low: Int) {
   if low < 0 or low + 1 == @spans.size or @spans[low].is_used or @spans[low + 1].is_used { return }
   high = @spans.remove(low + 1)
   @spans[low].size += high.size
-  @draw()
+  if @way == :in_turn { @draw() }
 }
 
 fn Model.free(edit self, pointer: Int) {
@@ -57,10 +57,16 @@ fn Model.free(edit self, pointer: Int) {
   if @mistake == :no_merge { return }
   if @mistake != :no_merge_next { @join_if_free(index) }
   if @mistake != :no_merge_previous { @join_if_free(index - 1) }
+  @draw()
 }
 
-pub fn answer(take spans: List<Span>, operations: [Operation], mistake: Mistake?) -> [u8; 48] {
-  var model = Model { spans, mistake }
+pub fn answer(
+  take spans: List<Span>,
+  operations: [Operation],
+  mistake: Mistake?,
+  way: Way = :in_turn,
+) -> [u8; 48] {
+  var model = Model { spans, mistake, way }
   model.draw()
   for operation in operations {
     match operation {
@@ -70,4 +76,21 @@ pub fn answer(take spans: List<Span>, operations: [Operation], mistake: Mistake?
   }
 
   model.bytes
+}
+
+// Tries both ways for every mistake, so it doesn't assume which of them have two answers.
+pub fn answers(spans: [Span], operations: [Operation], mistake: Mistake) -> List<[u8; 48]> {
+  var found = List<[u8; 48]>()
+  for way in Way.all { found.push_unique(answer(spans, operations, mistake, way)) }
+  found
+}
+
+pub fn causes(spans: [Span], operations: [Operation], bytes: [u8; 48]) -> List<Mistake> {
+  Mistake.all.filter(mistake => answers(spans, operations, mistake).has(bytes))
+}
+
+pub fn tests(spans: [Span], operations: [Operation], mistake: Mistake) -> Bool {
+  right = answer(spans, operations, none)
+  answers(spans, operations, mistake)
+    .all(bytes => bytes != right and causes(spans, operations, bytes) == [mistake])
 }

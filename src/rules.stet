@@ -3,7 +3,7 @@
 // own numbers and none of its code, so that one slip can't change both.
 import ./allocator { Operation, Request }
 import ./heap { Address, Block, Image, has_block, with_tags, without_boundary }
-import ./mistakes { Mistake }
+import ./mistakes { Mistake, Way }
 
 // Rules 1 and 2. The block whose header is at this address, if there's one.
 pub spec fn block_from(bytes: Image, start: Int) -> Block? {
@@ -102,11 +102,25 @@ pub spec fn after_merge(bytes: Image, boundary: Int, mistake: Mistake?) -> Image
   with_tags(cleared, Block { start: low.start, size: low.size + high.size, is_used: false })
 }
 
+// The one block that this block and its two neighbors would make, if both of those are free.
+pub spec fn with_both_neighbors(bytes: Image, block: Block) -> Block? {
+  low = try block_to(bytes, block.start)
+  high = try block_from(bytes, block.start + block.size)
+  if low.is_used or high.is_used { return none }
+  Block { start: low.start, size: low.size + block.size + high.size, is_used: false }
+}
+
 // Rules 6 and 7.
-pub spec fn after_free(bytes: Image, pointer: Address, mistake: Mistake?) -> Image {
+pub spec fn after_free(bytes: Image, pointer: Address, mistake: Mistake?, way: Way) -> Image {
   block = block_from(bytes, pointer - 1) else return bytes
   var after = with_tags(bytes, Block { ..block, is_used: false })
   if mistake == :no_merge { return after }
+  if mistake == :stale_tags
+      and way == :in_one_go
+      and with_both_neighbors(after, block) is some(whole) {
+    return with_tags(after, whole)
+  }
+
   if mistake != :no_merge_next {
     after = after_merge(after, block.start + block.size, mistake)
   }
@@ -115,18 +129,28 @@ pub spec fn after_free(bytes: Image, pointer: Address, mistake: Mistake?) -> Ima
   after
 }
 
-pub spec fn after_call(bytes: Image, operation: Operation, mistake: Mistake?) -> Image {
+pub spec fn after_call(bytes: Image, operation: Operation, mistake: Mistake?, way: Way) -> Image {
   opaque
 
   match operation {
     :malloc(request) => after_malloc(bytes, request, mistake)
-    :free(pointer) => after_free(bytes, pointer, mistake)
+    :free(pointer) => after_free(bytes, pointer, mistake, way)
   }
 }
 
-pub spec fn after_calls(bytes: Image, operations: [Operation], mistake: Mistake?) -> Image {
+pub spec fn after_calls(
+  bytes: Image,
+  operations: [Operation],
+  mistake: Mistake?,
+  way: Way,
+) -> Image {
   last = operations.last() else return bytes
-  after_call(after_calls(bytes, operations[..operations.size - 1], mistake), last, mistake)
+  after_call(
+    after_calls(bytes, operations[..operations.size - 1], mistake, way),
+    last,
+    mistake,
+    way,
+  )
 }
 
 // Whether the call is a malloc that no free block is large enough for.

@@ -4,7 +4,7 @@ import random { Rng }
 import ./allocator { Operation }
 import ./exercise { Exercise, can_do }
 import ./heap { Block, alignment, heap_size }
-import ./mistakes { Mistake }
+import ./mistakes { Mistake, Way }
 import ./rules
 import ./slips
 
@@ -44,32 +44,34 @@ fn draw_exercise(edit rng: Rng, length: Int) -> Exercise {
   Exercise.from_blocks(blocks, operations) else panic("a drawn exercise is always valid")
 }
 
-spec fn is_stuck_at(exercise: Exercise, index: Size, mistake: Mistake?) -> Bool {
+spec fn is_stuck_at(exercise: Exercise, index: Size, mistake: Mistake?, way: Way) -> Bool {
   operation = exercise.operations.get(index) else return false
-  bytes = rules.after_calls(exercise.start.bytes, exercise.operations[..index], mistake)
+  bytes = rules.after_calls(exercise.start.bytes, exercise.operations[..index], mistake, way)
   rules.lacks_room(bytes, operation, mistake)
 }
 
 // Whether every malloc finds room, and the heap ends up changed. A student who met anything else
 // would suspect the sheet.
-pub spec fn is_smooth(exercise: Exercise, mistake: Mistake?) -> Bool {
-  rules.after_calls(exercise.start.bytes, exercise.operations, mistake) != exercise.start.bytes
-    and every index in 0..exercise.operations.size { not is_stuck_at(exercise, index, mistake) }
+pub spec fn is_smooth(exercise: Exercise, mistake: Mistake?, way: Way) -> Bool {
+  rules.after_calls(exercise.start.bytes, exercise.operations, mistake, way) != exercise.start.bytes
+    and every index in 0..exercise.operations.size {
+      not is_stuck_at(exercise, index, mistake, way)
+    }
 }
 
-fn runs_smoothly(exercise: Exercise, mistake: Mistake?) -> Bool {
-  claim result == is_smooth(exercise, mistake)
+fn runs_smoothly(exercise: Exercise, mistake: Mistake?, way: Way = :in_turn) -> Bool {
+  claim result == is_smooth(exercise, mistake, way)
 
   var heap = copy exercise.start
   for done, operation in exercise.operations {
     invariant can_do(heap.bytes, exercise.operations, done)
 
     invariant heap.bytes
-      == rules.after_calls(exercise.start.bytes, exercise.operations[..done], mistake)
-    invariant every index in 0..done { not is_stuck_at(exercise, index, mistake) }
+      == rules.after_calls(exercise.start.bytes, exercise.operations[..done], mistake, way)
+    invariant every index in 0..done { not is_stuck_at(exercise, index, mistake, way) }
 
     spec before = heap
-    if allocator.apply(edit heap, operation, mistake) is :allocated(_, none) { return false }
+    if allocator.apply(edit heap, operation, mistake, way) is :allocated(_, none) { return false }
     proof allocator.other_pointers_stay_live(before, heap, operation)
   }
 
@@ -83,7 +85,9 @@ pub fn find_exercise(wanted: [Mistake], seed: u64) -> Exercise? {
   }
 
   claim if result is some(found) {
-    is_smooth(found, none) and every mistake in wanted { is_smooth(found, mistake) }
+    is_smooth(found, none, :in_turn) and every mistake in wanted {
+      every way in mistake.ways() { is_smooth(found, mistake, way) }
+    }
   }
 
   claim if result is some(found) { slips.has_safe_code(found) }
@@ -94,7 +98,10 @@ pub fn find_exercise(wanted: [Mistake], seed: u64) -> Exercise? {
     for _ in 0..tries_per_length {
       candidate = draw_exercise(edit rng, length)
       is_suitable = runs_smoothly(candidate, none)
-        and wanted.all(mistake => runs_smoothly(candidate, mistake) and candidate.tests(mistake))
+        and wanted.all(mistake => {
+          mistake.ways().all(way => runs_smoothly(candidate, mistake, way))
+            and candidate.tests(mistake)
+        })
         and slips.has_safe_code(candidate)
       if is_suitable { return candidate }
     }

@@ -6,27 +6,24 @@ fn found(wanted: [Mistake], seed: u64) -> Exercise {
 }
 
 // A malloc that finds no room is the only call that changes nothing.
-fn expect_smooth(exercise: Exercise, mistake: Mistake?) {
+fn expect_smooth(exercise: Exercise, mistake: Mistake?, way: Way) {
   spans = spans_of(exercise.start.blocks())
   operations = exercise.operations
   for done in 0..operations.size {
-    expect model.answer(spans, operations[..done + 1], mistake)
-      != model.answer(spans, operations[..done], mistake)
+    expect model.answer(spans, operations[..done + 1], mistake, way)
+      != model.answer(spans, operations[..done], mistake, way)
   }
 
-  expect model.answer(spans, operations, mistake) != exercise.start.bytes
+  expect model.answer(spans, operations, mistake, way) != exercise.start.bytes
 }
 
 // Asks the model, and not the code that chose the exercise.
 fn expect_suits(exercise: Exercise, wanted: [Mistake]) {
   spans = spans_of(exercise.start.blocks())
-  answers = Mistake.all.map(mistake => model.answer(spans, exercise.operations, mistake))
-  expect_smooth(exercise, none)
+  expect_smooth(exercise, none, :in_turn)
   for mistake in wanted {
-    expect_smooth(exercise, mistake)
-    answer = answers[Int(mistake)]
-    expect answer != model.answer(spans, exercise.operations, none)
-    expect answers.count(other => other == answer) == 1
+    for way in Way.all { expect_smooth(exercise, mistake, way) }
+    expect model.tests(spans, exercise.operations, mistake)
   }
 }
 
