@@ -15,7 +15,7 @@
 7. The worked solution's sentences lead me to the right answer, and a diagnosis cites the rule on my sheet that the mistake breaks.
 
 ## Other rules
-- A sheet doesn't say which mistakes it tests, since that would be a hint. The key does, and may list more than were asked for.
+- A sheet doesn't say which mistakes it tests, since that would be a hint. The key does, and may list more than were asked for. Under `stale-tags` it shows the answer in turn, and then the one in one go if that differs.
 - An exercise only frees blocks that are in use at its start, each at most once.
 - In a new exercise, every malloc finds room and the heap ends up changed, both by the rules and under each mistake that was asked for, in each of its ways.
 - The search tries one operation, then two, and so on, and gives up with exit code 2 after four. Three are nearly always enough for all ten mistakes.

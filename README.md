@@ -17,7 +17,7 @@ Build it with `stet build -o tmp/heapquiz`, and put that on your PATH.
     heapquiz new --seed 7                    # the same sheet each time
     heapquiz mistakes                        # the mistakes' names
     heapquiz show R450-34Q2-3GC               # a sheet again, by the code at its top
-    heapquiz key R450-34Q2-3GC                # the solution, and each tested mistake's answer
+    heapquiz key R450-34Q2-3GC                # the solution, and each tested mistake's answers
 
 The code holds the whole exercise, so nothing is saved. `heapquiz check CODE FILE` marks an answer,
 and reads standard input if there's no FILE:

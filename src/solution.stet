@@ -4,7 +4,7 @@ import ./codes
 import ./dump { address, hex }
 import ./exercise { Exercise }
 import ./heap { Address, Block, BlockSize, Heap, alignment, tag_bytes }
-import ./mistakes { Mistake }
+import ./mistakes { Mistake, Way }
 import ./sheet
 
 pub fn block_list(heap: Heap) -> Text {
@@ -81,8 +81,8 @@ fn explain_release(release: Release) -> List<Text> {
   lines
 }
 
-fn answer_rows(exercise: Exercise, mistake: Mistake?) -> Text {
-  dump.changed_rows(exercise.answer(mistake), exercise.start.bytes)
+fn answer_rows(exercise: Exercise, mistake: Mistake?, way: Way = :in_turn) -> Text {
+  dump.changed_rows(exercise.answer(mistake, way), exercise.start.bytes)
 }
 
 pub fn worked(exercise: Exercise) -> Text {
@@ -122,6 +122,10 @@ pub fn key(exercise: Exercise) -> Text {
     if not exercise.tests(mistake) { continue }
     paragraphs.push("{mistake.label()}: {mistake.habit}")
     paragraphs.push(answer_rows(exercise, mistake))
+    if exercise.answer(mistake, :in_one_go) != exercise.answer(mistake) {
+      paragraphs.push("Or, if three blocks are merged in one go:")
+      paragraphs.push(answer_rows(exercise, mistake, :in_one_go))
+    }
   }
 
   paragraphs.join("\n\n")

@@ -33,6 +33,14 @@ test "the key claims only the mistakes that have an answer of their own" {
   expect Mistake.all.filter(mistake => text.contains("\n{mistake.label()}:")) == [:stale_tags]
 }
 
+test "the key has one grid for stale tags if both ways end with the same bytes" {
+  exercise = each(
+    sample("f12 u12 u24", [:free(13)]),
+    sample("f8 u8 f32", [:free(9), :malloc(6)]),  // The malloc writes over the freed header.
+  )
+  expect key(exercise).ends_with("merged block\n\n{answer_rows(exercise, :stale_tags)}")
+}
+
 fn byte_in(word: Str) -> u8 {
   u8(word.trim_chars(",").trim_prefix("0x").parse_digits(16) else panic("not a hex number"))
 }
@@ -104,19 +112,18 @@ test "following the solution, but clearing no tags, is recognized as stale-tags"
   expect_stale_tags_recognized(recipe.exercise())
 }
 
-test "the key gives each mistake that the model separates, with that mistake's answer" (
+test "the key gives each mistake that the model separates, with that mistake's answers" (
   recipe: Recipe,
 ) {
   exercise = recipe.exercise()
   spans = spans_of(exercise.start.blocks())
-  right = model.answer(spans, exercise.operations, none)
-  answers = Mistake.all.map(mistake => model.answer(spans, exercise.operations, mistake))
   var expected = "ANSWER KEY {codes.encode(exercise)}\n\n{worked(exercise)}\n\nMISTAKES TESTED"
-  for index, mistake in Mistake.all {
-    answer = answers[index]
-    if answer == right or answers.count(other => other == answer) > 1 { continue }
-    rows = dump.changed_rows(answer, exercise.start.bytes)
-    expected.add("\n\n{mistake.label()}: {mistake.habit}\n\n{rows}")
+  for mistake in Mistake.all {
+    if not model.tests(spans, exercise.operations, mistake) { continue }
+    grids = model.answers(spans, exercise.operations, mistake)
+      .map(answer => dump.changed_rows(answer, exercise.start.bytes))
+    expected.add("\n\n{mistake.label()}: {mistake.habit}\n\n")
+    expected.add(grids.join("\n\nOr, if three blocks are merged in one go:\n\n"))
   }
 
   expect key(exercise) == expected

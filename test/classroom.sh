@@ -25,6 +25,7 @@ for seed in 0 1 2 3 4 5 6 7 8 18446744073709551615; do
   for mistake in $("$PROGRAM" mistakes | cut -d ' ' -f 1); do
     rows_after "$mistake:" | expect_mark 1 "$mistake:"
   done
+  if grep -q '^Or, if' key; then rows_after 'Or, if' | expect_mark 1 'stale-tags:'; fi
 done
 
 # With no seed, the exercises vary.

@@ -132,3 +132,10 @@ stale-tags: leaves the old tags inside a merged block
     00:  88 __ __ __  __ __ __ 88  88 __ __ __  10 __ __ 88
     10:  0C __ __ __  __ __ __ 0C  __ __ __ 0C  __ __ __ __
     20:  __ __ __ __  __ __ __ __  __ __ __ __  __ __ __ __
+
+Or, if three blocks are merged in one go:
+
+         +0 +1 +2 +3  +4 +5 +6 +7  +8 +9 +A +B  +C +D +E +F
+    00:  88 __ __ __  __ __ __ 88  88 __ __ __  0C __ __ 88
+    10:  0C __ __ __  __ __ __ 0C  __ __ __ 0C  __ __ __ __
+    20:  __ __ __ __  __ __ __ __  __ __ __ __  __ __ __ __
