@@ -1,9 +1,7 @@
 # Notes
 
 ## Open questions
-- Should students be kept from the answers? We take the sheets to be practice, so anyone with a code can run `key`, and any answer that can be read gets the solution.
-- A tested mistake has to differ "from the others". Are those the other tested mistakes, or all that the program knows? We take the stricter reading, all of them, so a tested mistake is never confused with an untested one.
-- Should an answer that comes from two mistakes at once be diagnosed? The spec speaks of one mistake, so they're tried one at a time. An answer that none of them reproduces gets its wrong bytes marked and the worked solution, but no diagnosis.
+None.
 
 ## Rules that must always hold
 1. An exercise has exactly one right answer, and I can work it out from my sheet alone.
@@ -16,6 +14,7 @@
 
 ## Other rules
 - A sheet doesn't say which mistakes it tests, since that would be a hint. The key does, and may list more than were asked for. Under `stale-tags` it shows the answer in turn, and then the one in one go if that differs.
+- The sheets are practice, so anyone with a code may run `key`, and any answer that can be read gets the solution.
 - An exercise only frees blocks that are in use at its start, each at most once.
 - In a new exercise, every malloc finds room and the heap ends up changed, both by the rules and under each mistake that was asked for, in each of its ways.
 - The search tries one operation, then two, and so on, and gives up with exit code 2 after four. Three are nearly always enough for all ten mistakes.
@@ -23,6 +22,7 @@
 - A mistaken allocator makes its one mistake at every chance, and otherwise follows the printed rules in their order. `best-fit` breaks a tie by the lowest address.
 - Only `stale-tags` has two ways of working, which differ when a freed block has a free block on both sides. In turn, it marks the block free, and merges it with the next and then the previous, writing new tags each time. In one go, it marks the block free, and then writes only the final block's tags. A student keeps to one way for the whole exercise, so an answer that mixes them gets no diagnosis.
 - A mistake that the exercise doesn't test is still diagnosed if it gives the student's bytes. If several do, all are named.
+- Mistakes are tried one at a time. An answer that none of them gives gets its wrong bytes marked and the worked solution, but no diagnosis.
 - A code that starts with one of R to Z keeps its meaning in later versions, though a seed may not. Any other is refused like any bad code, even one that's copied correctly from the first sheets. Codes ignore case and dashes, and read O as 0, and I or L as 1.
 - A code with two characters swapped is refused, unless they're a multiple of 68 apart. A larger slip is a character that's moved, two groups that are swapped, or a stretch that's left out, typed twice or typed backward. The search passes over an exercise if one of those would turn its code into another's, so they're only sure to be refused in a code that `new` prints. Of other miscopyings, such as two wrong characters, fewer than 1 in 1,000 get through.
 - In an answer, an address or a byte is exactly two hex digits, in either case, with or without 0x. Blank lines, the sheet's column headings and anything after # are skipped. Any of Unicode's line breaks ends a line, including CR alone.

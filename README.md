@@ -40,12 +40,15 @@ this:
         instead of: [28 free][8 used][12 free]
       Rule 7: the header just after a block says whether the next one is free.
 
+`stale-tags` can have two answers, since three blocks can be merged in turn or in one go. Either is
+diagnosed, and the key shows both. An answer that mixes the two ways isn't diagnosed.
+
 `check` exits with 0 for a right answer, 1 for a wrong one, and 2 if it can't read the code or the
 answer. Any command exits with 101 if it can't write its output.
 
 ## What's proved, and what's tested
 
-Proved for every exercise, of the right allocator and all ten mistaken ones:
+Proved for every exercise, of the right allocator and all ten mistaken ones, in each way of working:
 - Each call ends, and doesn't panic.
 - After it, blocks still fill the heap, each with the same tag at both ends. Every block that was
   in use, and wasn't the one freed, is still in its place and in use.
@@ -54,10 +57,10 @@ Proved for every exercise, of the right allocator and all ten mistaken ones:
 
 Proved about marking, from the decoded exercise and the bytes that were read, up to the verdict:
 - There's always a verdict, and it's "right" exactly when the bytes are the rules' answer.
-- The verdict on wrong bytes holds every known mistake that reproduces them, and no other. Each of
-  those has a step at which it goes wrong, for the feedback to show.
-- A mistake counts as tested exactly when its answer differs from the right one and from every
-  other mistake's. That answer is then diagnosed as that mistake alone.
+- The verdict on wrong bytes holds every known mistake that reproduces them in one of its ways, and
+  no other. Each of those has a step at which it goes wrong, for the feedback to show.
+- A mistake counts as tested exactly when each of its answers differs from the right one and from
+  each answer of every other mistake. Each is then diagnosed as that mistake alone.
 
 Proved about a code's digits, though not about turning them into characters or an exercise:
 - The digits that are printed pass the check. They fail it if one is wrong, added or left out, or
@@ -71,7 +74,8 @@ All the proofs assume that memory doesn't run out.
 
 Checked on every call of `new`, and it's proved that the search ends and can't skip these checks:
 - The exercise tests each mistake that was asked for.
-- Every malloc finds room and the heap ends up changed, by the rules and under each such mistake.
+- Every malloc finds room and the heap ends up changed, by the rules and under each such mistake,
+  in each of its ways.
 - The code doesn't become another exercise's if a character is moved, two groups are swapped, or a
   stretch is left out, typed twice or typed backward. That the check tries all of those is only
   tested. **This promise about larger slips covers only the codes that `new` prints.** Other codes
@@ -82,7 +86,8 @@ Only tested:
 - That the allocators, and so rules.stet, agree with a separate model: the right one for every
   operation on all 75,025 possible heaps, and the mistaken ones on generated exercises.
 - The worked solution, the key and the feedback, against that model on generated exercises. Writing
-  the bytes that the solution's sentences name gives the answer.
+  the bytes that the solution's sentences name gives the answer, and skipping those that clear tags
+  is diagnosed as `stale-tags`.
 - That each mistake's advice cites the rule that the mistake breaks, and shares a key phrase with
   it or a paraphrase that the test lists.
 - That a code gives back its exercise, and is refused if two characters are swapped that are less
