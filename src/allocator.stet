@@ -1,9 +1,9 @@
-// A first-fit allocator that splits blocks on malloc, and merges them on free. Given a mistake, it
-// gets that one step wrong every time, and does the rest by the rules.
+// A first-fit allocator that splits blocks on malloc, and merges them on free. Given mistakes, it
+// gets those steps wrong every time, and does the rest by the rules.
 import ./heap {
   Address, Block, Heap, Image, alignment, blocks_never_overlap, has_block, tag_bytes, tiles,
 }
-import ./mistakes { Mistake, Way }
+import ./mistakes { MistakeSet, Way, no_mistakes }
 import ./rules
 
 pub const max_request = 20
@@ -38,11 +38,11 @@ pub spec fn keeps_used_blocks(before: Image, after: Image, operation: Operation)
   }
 }
 
-pub fn size_needed(request: Request, mistake: Mistake?) -> Int {
-  claim if mistake is none { result % 4 == 0 and request + 2 <= result < request + 2 + 4 }
-  claim result == rules.needed(request, mistake)
+pub fn size_needed(request: Request, made: MistakeSet) -> Int {
+  claim if made == no_mistakes { result % 4 == 0 and request + 2 <= result < request + 2 + 4 }
+  claim result == rules.needed(request, made)
 
-  match mistake {
+  match made.sizing {
     some(:no_padding) => request + tag_bytes
     some(:pad_first) => request.round_up(alignment) + tag_bytes
     some(:one_tag) => (request + 1).round_up(alignment)
@@ -51,9 +51,9 @@ pub fn size_needed(request: Request, mistake: Mistake?) -> Int {
   }
 }
 
-fn find_room(heap: Heap, size: Int, mistake: Mistake?) -> Block? {
+fn find_room(heap: Heap, size: Int, made: MistakeSet) -> Block? {
   claim match result {
-    some(chosen) => rules.is_choice(heap.bytes, chosen, size, mistake)
+    some(chosen) => rules.is_choice(heap.bytes, chosen, size, made)
     none => every block: Block { not rules.fits(heap.bytes, block, size) }
   }
 
@@ -64,14 +64,12 @@ fn find_room(heap: Heap, size: Int, mistake: Mistake?) -> Block? {
   while next is some(block) {
     invariant if next is some(pending) { has_block(heap.bytes, pending) }
     invariant if smallest is some(best) {
-      mistake == :best_fit
-        and rules.fits(heap.bytes, best, size)
-        and best.start < (next?.start else 48)
+      made.best_fit and rules.fits(heap.bytes, best, size) and best.start < (next?.start else 48)
     }
 
     invariant every seen: Block {
       if seen.start < (next?.start else 48) and rules.fits(heap.bytes, seen, size) {
-        smallest is some(best) and rules.is_as_good(best, seen, mistake)
+        smallest is some(best) and rules.is_as_good(best, seen, made)
       }
     }
 
@@ -79,7 +77,7 @@ fn find_room(heap: Heap, size: Int, mistake: Mistake?) -> Block? {
 
     proof blocks_never_overlap(heap.bytes, block)
     if not block.is_used and block.size >= size {
-      if mistake != :best_fit { return block }
+      if not made.best_fit { return block }
       if smallest is not some(other) or block.size < other.size { smallest = block }
     }
 
@@ -89,17 +87,17 @@ fn find_room(heap: Heap, size: Int, mistake: Mistake?) -> Block? {
   smallest
 }
 
-fn malloc(edit heap: Heap, request: Request, mistake: Mistake?) -> Placement? {
-  claim heap.bytes == rules.after_malloc(old heap.bytes, request, mistake)
-  claim (result is none) == rules.lacks_room(old heap.bytes, :malloc(request), mistake)
+fn malloc(edit heap: Heap, request: Request, made: MistakeSet) -> Placement? {
+  claim heap.bytes == rules.after_malloc(old heap.bytes, request, made)
+  claim (result is none) == rules.lacks_room(old heap.bytes, :malloc(request), made)
   claim keeps_used_blocks(old heap.bytes, heap.bytes, :malloc(request))
   claim never panics
   claim terminates
 
-  size = size_needed(request, mistake)
-  chosen = try find_room(heap, size, mistake)
+  size = size_needed(request, made)
+  chosen = try find_room(heap, size, made)
   proof blocks_never_overlap(heap.bytes, chosen)
-  if chosen.size - size < smallest_split or mistake == :no_split {
+  if chosen.size - size < smallest_split or made.no_split {
     return Placement { chosen, placed: heap.mark(chosen, is_used: true), rest: none }
   }
 
@@ -112,9 +110,9 @@ fn if_free(neighbor: Block?) -> Block? {
   if block.is_used { none } else { block }
 }
 
-fn free(edit heap: Heap, pointer: Address, mistake: Mistake?, way: Way) -> Release {
+fn free(edit heap: Heap, pointer: Address, made: MistakeSet, way: Way) -> Release {
   proved require is_live(heap.bytes, pointer)
-  claim heap.bytes == rules.after_free(old heap.bytes, pointer, mistake, way)
+  claim heap.bytes == rules.after_free(old heap.bytes, pointer, made, way)
   claim keeps_used_blocks(old heap.bytes, heap.bytes, :free(pointer))
   claim never panics
 
@@ -122,14 +120,14 @@ fn free(edit heap: Heap, pointer: Address, mistake: Mistake?, way: Way) -> Relea
   proof blocks_never_overlap(heap.bytes, target)
   freed = heap.mark(target, is_used: false)
 
-  skips_next = mistake is some(:no_merge | :no_merge_next)
-  skips_previous = mistake is some(:no_merge | :no_merge_previous)
+  skips_next = made.merging is some(:no_merge | :no_merge_next)
+  skips_previous = made.merging is some(:no_merge | :no_merge_previous)
   next = if skips_next { none } else { if_free(heap.block_after(freed)) }
   previous = if skips_previous { none } else { if_free(heap.block_before(freed)) }
   proof if next is some(block) { blocks_never_overlap(heap.bytes, block) }
   proof if previous is some(block) { blocks_never_overlap(heap.bytes, block) }
 
-  erases = mistake != :stale_tags
+  erases = not made.stale_tags
   if not erases and way == :in_one_go and previous is some(first) and next is some(last) {
     return Release { freed, next, previous, merged: heap.merge_across(first, last) }
   }
@@ -145,19 +143,19 @@ fn free(edit heap: Heap, pointer: Address, mistake: Mistake?, way: Way) -> Relea
 pub fn apply(
   edit heap: Heap,
   operation: Operation,
-  mistake: Mistake?,
+  made: MistakeSet,
   way: Way = :in_turn,
 ) -> Outcome {
   proved require if operation is :free(pointer) { is_live(heap.bytes, pointer) }
-  claim heap.bytes == rules.after_call(old heap.bytes, operation, mistake, way)
-  claim (result is :allocated(_, none)) == rules.lacks_room(old heap.bytes, operation, mistake)
+  claim heap.bytes == rules.after_call(old heap.bytes, operation, made, way)
+  claim (result is :allocated(_, none)) == rules.lacks_room(old heap.bytes, operation, made)
   claim keeps_used_blocks(old heap.bytes, heap.bytes, operation)
   claim never panics
   claim terminates
 
   match operation {
-    :malloc(request) => :allocated(request, malloc(edit heap, request, mistake))
-    :free(pointer) => :released(free(edit heap, pointer, mistake, way))
+    :malloc(request) => :allocated(request, malloc(edit heap, request, made))
+    :free(pointer) => :released(free(edit heap, pointer, made, way))
   }
 }
 

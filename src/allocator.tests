@@ -1,8 +1,9 @@
-import ./samples { layout }
+import ./mistakes { Mistake }
+import ./samples { layout, set_of }
 
-fn after(start: Str, operation: Operation, mistake: Mistake? = none, way: Way = :in_turn) -> Heap {
+fn after(start: Str, operation: Operation, made: [Mistake] = [], way: Way = :in_turn) -> Heap {
   var heap = Heap(layout(start))
-  _ = apply(edit heap, operation, mistake, way)
+  _ = apply(edit heap, operation, set_of(made), way)
   heap
 }
 
@@ -34,32 +35,49 @@ test "free doesn't merge around the heap's ends" {
 }
 
 test "each mistake about malloc" {
-  expect after("f48", :malloc(5), :no_padding) == Heap(layout("u7 f41"))
-  expect after("f48", :malloc(5), :pad_first) == Heap(layout("u10 f38"))
-  expect after("f48", :malloc(7), :one_tag) == Heap(layout("u8 f40"))
-  expect after("f48", :malloc(8), :one_tag) == Heap(layout("u12 f36"))
-  expect after("f48", :malloc(8), :no_tags) == Heap(layout("u8 f40"))
-  expect after("f48", :malloc(8), :no_split) == Heap(layout("u48"))
-  expect after("f24 u4 f8 u4 f8", :malloc(6), :best_fit) == Heap(layout("f24 u4 u8 u4 f8"))
+  expect after("f48", :malloc(5), [:no_padding]) == Heap(layout("u7 f41"))
+  expect after("f48", :malloc(5), [:pad_first]) == Heap(layout("u10 f38"))
+  expect after("f48", :malloc(7), [:one_tag]) == Heap(layout("u8 f40"))
+  expect after("f48", :malloc(8), [:one_tag]) == Heap(layout("u12 f36"))
+  expect after("f48", :malloc(8), [:no_tags]) == Heap(layout("u8 f40"))
+  expect after("f48", :malloc(8), [:no_split]) == Heap(layout("u48"))
+  expect after("f24 u4 f8 u4 f8", :malloc(6), [:best_fit]) == Heap(layout("f24 u4 u8 u4 f8"))
 }
 
 test "an unpadded block keeps a remainder that's too small to split off" {
-  expect after("f8 u40", :malloc(each(3..=5)), :no_padding) == Heap(layout("u8 u40"))
+  expect after("f8 u40", :malloc(each(3..=5)), [:no_padding]) == Heap(layout("u8 u40"))
 }
 
 test "each mistake about free" {
-  expect after("f4 u4 f40", :free(5), :no_merge_next) == Heap(layout("f8 f40"))
-  expect after("f4 u4 f40", :free(5), :no_merge_previous) == Heap(layout("f4 f44"))
-  expect after("f4 u4 f40", :free(5), :no_merge) == Heap(layout("f4 f4 f40"))
-  expect after("f4 u4 f40", :free(5), :stale_tags).bytes[..9] == [48, 0, 0, 4, 44, 0, 0, 4, 40]
+  expect after("f4 u4 f40", :free(5), [:no_merge_next]) == Heap(layout("f8 f40"))
+  expect after("f4 u4 f40", :free(5), [:no_merge_previous]) == Heap(layout("f4 f44"))
+  expect after("f4 u4 f40", :free(5), [:no_merge]) == Heap(layout("f4 f4 f40"))
+  expect after("f4 u4 f40", :free(5), [:stale_tags]).bytes[..9] == [48, 0, 0, 4, 44, 0, 0, 4, 40]
 }
 
 test "a merge in one go leaves the freed block's own size in its header" {
-  expect after("f4 u4 f40", :free(5), :stale_tags, :in_one_go).bytes[..9]
+  expect after("f4 u4 f40", :free(5), [:stale_tags], :in_one_go).bytes[..9]
     == [48, 0, 0, 4, 4, 0, 0, 4, 40]
 }
 
 test "the two ways only differ between two free blocks" {
   blocks = each("u4 u4 u40", "f4 u4 u40", "u4 u4 f40", "f4 u44")
-  expect after(blocks, :free(5), :stale_tags, :in_one_go) == after(blocks, :free(5), :stale_tags)
+  expect after(blocks, :free(5), [:stale_tags], :in_one_go)
+    == after(blocks, :free(5), [:stale_tags])
+}
+
+test "mistakes about malloc add up" {
+  expect after("f24 u4 f12 u8", :malloc(5), [:no_padding, :best_fit])
+    == Heap(layout("f24 u4 u7 f5 u8"))
+  expect after("f24 u4 f12 u4 f4", :malloc(4), [:no_tags, :best_fit, :no_split])
+    == Heap(layout("f24 u4 f12 u4 u4"))
+}
+
+test "a skipped merge stays skipped in both ways of leaving stale tags" {
+  way = each(Way.all)
+  expect after("f4 u4 f40", :free(5), [:no_merge_next, :stale_tags], way).bytes[..9]
+    == [8, 0, 0, 4, 4, 0, 0, 8, 40]
+  expect after("f4 u4 f40", :free(5), [:no_merge_previous, :stale_tags], way).bytes[..9]
+    == [4, 0, 0, 4, 44, 0, 0, 4, 40]
+  expect after("f4 u4 f40", :free(5), [:no_merge, :stale_tags], way) == Heap(layout("f4 f4 f40"))
 }

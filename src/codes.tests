@@ -130,10 +130,10 @@ test "good check digits don't excuse a bad exercise" {
 
 test "any code that's accepted can be run by every allocator" (
   digits: List<Digit>,
-  mistake: mistakes.Mistake?,
+  made: mistakes.MistakeSet,
 ) {
   code = spell(digits)
   exercise = decode(code) else return
   expect encode(exercise) == code
-  _ = exercise.answer(mistake)
+  _ = exercise.answer(made)
 }

@@ -19,7 +19,7 @@ test "mistakes that give the same bytes are all named" {
 // Two blocks are each freed between free ones. These are the stale tags left in their headers.
 fn verdict_on_headers(first: u8, second: u8) -> Verdict {
   exercise = sample("f4 u8 f4 u8 f8 u4 f12", [:free(5), :free(33)])
-  var bytes = exercise.answer(:stale_tags)
+  var bytes = exercise.answer(Mistake.stale_tags.alone())
   bytes[4] = first
   bytes[32] = second
   diagnose(exercise, bytes)
@@ -40,10 +40,11 @@ test "a near miss is only blamed on a mistake that gives every byte of it" (
 ) {
   exercise = recipe.exercise()
   spans = spans_of(exercise.start.blocks())
-  var bytes = model.answer(spans, exercise.operations, made, way)
+  var bytes =
+    model.answer(spans, exercise.operations, if made is some(one) { [one][..] } else { [] }, way)
   if slip is some((at, byte)) { bytes[at] = byte }
 
   causes = model.causes(spans, exercise.operations, bytes)
-  is_right = model.answer(spans, exercise.operations, none) == bytes
+  is_right = model.answer(spans, exercise.operations, []) == bytes
   expect diagnose(exercise, bytes) == if is_right { :right } else { :wrong(causes) }
 }

@@ -1,7 +1,7 @@
 // An exercise: a heap, and some operations to do on it.
 import ./allocator { Operation, Outcome }
 import ./heap { Block, Heap, Image, alignment, fills_heap, has_block }
-import ./mistakes { Mistake, Way }
+import ./mistakes { Mistake, MistakeSet, Way, no_mistakes }
 import ./rules
 
 pub type Exercise { pub readonly start: Heap, pub readonly operations: List<Operation> }
@@ -62,10 +62,10 @@ pub fn Exercise.from_blocks(blocks: [Block], take operations: List<Operation>) -
   Exercise { start: Heap(blocks), operations }
 }
 
-// Returns the bytes that an allocator with this mistake ends with. With none, it's the right
+// Returns the bytes that an allocator with these mistakes ends with. With none, it's the right
 // answer.
-pub fn Exercise.answer(self, mistake: Mistake?, way: Way = :in_turn) -> Image {
-  claim result == rules.after_calls(@start.bytes, @operations, mistake, way)
+pub fn Exercise.answer(self, made: MistakeSet, way: Way = :in_turn) -> Image {
+  claim result == rules.after_calls(@start.bytes, @operations, made, way)
   claim never panics
   claim terminates
 
@@ -74,10 +74,10 @@ pub fn Exercise.answer(self, mistake: Mistake?, way: Way = :in_turn) -> Image {
     invariant can_do(heap.bytes, @operations, done)
 
     // The heap is what the rules give for the calls so far.
-    invariant heap.bytes == rules.after_calls(@start.bytes, @operations[..done], mistake, way)
+    invariant heap.bytes == rules.after_calls(@start.bytes, @operations[..done], made, way)
 
     spec before = heap
-    _ = allocator.apply(edit heap, operation, mistake, way)
+    _ = allocator.apply(edit heap, operation, made, way)
     proof allocator.other_pointers_stay_live(before, heap, operation)
   }
 
@@ -87,12 +87,11 @@ pub fn Exercise.answer(self, mistake: Mistake?, way: Way = :in_turn) -> Image {
 pub data Step { operation: Operation, outcome: Outcome, after: Heap }
 
 // Returns the working behind `answer`.
-pub fn Exercise.steps(self, mistake: Mistake?, way: Way = :in_turn) -> List<Step> {
+pub fn Exercise.steps(self, made: MistakeSet, way: Way = :in_turn) -> List<Step> {
   claim result.size == @operations.size
   claim every index, step in result {
     step.operation == @operations[index]
-      and step.after.bytes
-        == rules.after_calls(@start.bytes, @operations[..index + 1], mistake, way)
+      and step.after.bytes == rules.after_calls(@start.bytes, @operations[..index + 1], made, way)
   }
 
   claim never panics
@@ -101,10 +100,10 @@ pub fn Exercise.steps(self, mistake: Mistake?, way: Way = :in_turn) -> List<Step
   var heap = copy @start, steps = List<Step>()
   for done, operation in @operations {
     invariant can_do(heap.bytes, @operations, done)
-    invariant heap.bytes == rules.after_calls(@start.bytes, @operations[..done], mistake, way)
+    invariant heap.bytes == rules.after_calls(@start.bytes, @operations[..done], made, way)
 
     spec before = heap
-    outcome = allocator.apply(edit heap, operation, mistake, way)
+    outcome = allocator.apply(edit heap, operation, made, way)
     proof allocator.other_pointers_stay_live(before, heap, operation)
     steps.push(Step { operation, outcome, after: heap })
   }
@@ -112,18 +111,18 @@ pub fn Exercise.steps(self, mistake: Mistake?, way: Way = :in_turn) -> List<Step
   steps
 }
 
-// Returns a way of making the mistake that ends with these bytes, if there's one.
-pub fn Exercise.way_to(self, bytes: Image, mistake: Mistake) -> Way? {
+// Returns a way of making the mistakes that ends with these bytes, if there's one.
+pub fn Exercise.way_to(self, bytes: Image, made: MistakeSet) -> Way? {
   claim match result {
-    some(way) => mistake.ways().has(way) and @answer(mistake, way) == bytes
-    none => every way in mistake.ways() { @answer(mistake, way) != bytes }
+    some(way) => made.ways().has(way) and @answer(made, way) == bytes
+    none => every way in made.ways() { @answer(made, way) != bytes }
   }
 
   claim never panics
   claim terminates
 
-  for way in mistake.ways() {
-    if @answer(mistake, way) == bytes { return way }
+  for way in made.ways() {
+    if @answer(made, way) == bytes { return way }
   }
 
   none
@@ -132,16 +131,17 @@ pub fn Exercise.way_to(self, bytes: Image, mistake: Mistake) -> Way? {
 // Returns whether each of the mistake's answers is its own, which neither the right allocator nor
 // any other mistake gives.
 pub fn Exercise.tests(self, mistake: Mistake) -> Bool {
-  claim result == every way in mistake.ways() {
-    @answer(mistake, way) != @answer(none) and every other: Mistake {
-      other == mistake
-        or every other_way in other.ways() { @answer(other, other_way) != @answer(mistake, way) }
+  claim result == every way in mistake.alone().ways() {
+    @answer(mistake.alone(), way) != @answer(no_mistakes) and every other: Mistake {
+      other == mistake or every other_way in other.alone().ways() {
+        @answer(other.alone(), other_way) != @answer(mistake.alone(), way)
+      }
     }
   }
 
-  mistake.ways().all(way => {
-    answer = @answer(mistake, way)
-    answer != @answer(none)
-      and Mistake.all.all(other => other == mistake or @way_to(answer, other) is none)
+  mistake.alone().ways().all(way => {
+    answer = @answer(mistake.alone(), way)
+    answer != @answer(no_mistakes)
+      and Mistake.all.all(other => other == mistake or @way_to(answer, other.alone()) is none)
   })
 }

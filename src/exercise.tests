@@ -23,8 +23,10 @@ test "an exercise has something to do, and frees only live blocks" {
 }
 
 test "the operations are done in order" {
-  expect sample("u8 f40", [:free(1), :malloc(1)]).answer(none) == Heap(layout("u4 f44")).bytes
-  expect sample("u8 f40", [:malloc(1), :free(1)]).answer(none) == Heap(layout("f8 u4 f36")).bytes
+  expect sample("u8 f40", [:free(1), :malloc(1)]).answer(no_mistakes)
+    == Heap(layout("u4 f44")).bytes
+  expect sample("u8 f40", [:malloc(1), :free(1)]).answer(no_mistakes)
+    == Heap(layout("f8 u4 f36")).bytes
 }
 
 test "a mistake isn't tested if it gives the right answer" {
@@ -38,13 +40,13 @@ test "a mistake isn't tested if another gives the same answer" {
     == [:no_merge_next, :no_merge_previous, :no_merge, :stale_tags]
 }
 
-test "every allocator agrees with the model" (recipe: Recipe) {
+test "every allocator agrees with the model" (recipe: Recipe, drawn: MistakeSet) {
   exercise = recipe.exercise()
   spans = spans_of(exercise.start.blocks())
-  for way in Way.all {
-    expect exercise.answer(none, way) == model.answer(spans, exercise.operations, none, way)
-    for mistake in Mistake.all {
-      expect exercise.answer(mistake, way) == model.answer(spans, exercise.operations, mistake, way)
+  for made in [no_mistakes, drawn] + Mistake.all.map(mistake => mistake.alone()) {
+    for way in Way.all {
+      expect exercise.answer(made, way)
+        == model.answer(spans, exercise.operations, made.members(), way)
     }
   }
 }
@@ -61,8 +63,8 @@ fn check_each_operation(blocks: [Block]) {
   spans = spans_of(blocks)
   for operation in operations {
     var heap = copy start
-    _ = allocator.apply(edit heap, operation, none)
-    expect heap.bytes == model.answer(spans, [operation], none)
+    _ = allocator.apply(edit heap, operation, no_mistakes)
+    expect heap.bytes == model.answer(spans, [operation], [])
 
     left = heap.blocks()
     expect is_tidy(left) and heap == Heap(left)

@@ -4,7 +4,7 @@ import ./diagnosis { Verdict }
 import ./dump
 import ./exercise { Exercise }
 import ./heap { Image }
-import ./mistakes { Mistake }
+import ./mistakes { Mistake, no_mistakes }
 import ./sheet
 import ./solution
 
@@ -23,13 +23,16 @@ table advice(mistake: Mistake) -> Str {
 
 // Shows the first step at which the mistake makes a difference, on its way to the student's bytes.
 fn explain(exercise: Exercise, mistake: Mistake, bytes: Image) -> Text {
-  proved require bytes != exercise.answer(none)
-  proved require any way in mistake.ways() { exercise.answer(mistake, way) == bytes }
+  proved require bytes != exercise.answer(no_mistakes)
+  proved require any way in mistake.alone().ways() {
+    exercise.answer(mistake.alone(), way) == bytes
+  }
+
   claim never panics
 
-  way = exercise.way_to(bytes, mistake) else panic("a diagnosed mistake gives these bytes")
-  right = exercise.steps(none)
-  for index, step in exercise.steps(mistake, way) {
+  way = exercise.way_to(bytes, mistake.alone()) else panic("a diagnosed mistake gives these bytes")
+  right = exercise.steps(no_mistakes)
+  for index, step in exercise.steps(mistake.alone(), way) {
     expected = right[index].after
     if step.after == expected { continue }
 
@@ -68,7 +71,7 @@ pub fn report(exercise: Exercise, bytes: Image, verdict: Verdict) -> Text {
     :right => paragraphs.push("Right! Every byte matches.")
     :wrong(causes) => {
       paragraphs.push("Not right yet. This is your heap, with ^^ under each wrong byte:")
-      paragraphs.push(dump.marked_rows(bytes, exercise.answer(none)))
+      paragraphs.push(dump.marked_rows(bytes, exercise.answer(no_mistakes)))
       paragraphs.push(introduction(causes.size))
       for mistake in causes { paragraphs.push(explain(exercise, mistake, bytes)) }
     }

@@ -23,9 +23,9 @@ test "feedback names the mistakes that give its bytes, and ends with the solutio
   way: Way,
 ) {
   exercise = recipe.exercise()
-  bytes = exercise.answer(made, way)
+  bytes = exercise.answer(made?.alone() else no_mistakes, way)
   text = report_on(exercise, bytes)
-  is_right = bytes == exercise.answer(none)
+  is_right = bytes == exercise.answer(no_mistakes)
   expect text.contains("Right!") == is_right
   causes = model.causes(spans_of(exercise.start.blocks()), exercise.operations, bytes)
   expect named_in(text) == causes.filter(_ => not is_right)
@@ -44,7 +44,7 @@ test "two mistakes at once get no diagnosis" {
 
 test "it points at the first step that went wrong" {
   exercise = sample("u8 f40", [:free(1), :malloc(9), :malloc(1)])
-  expect explain(exercise, :no_padding, exercise.answer(:no_padding)) == """
+  expect explain(exercise, :no_padding, exercise.answer(Mistake.no_padding.alone())) == """
     no-padding: forgets to pad a block's size
       That first matters at step 2, malloc(9).
         It gives:   [11 used][37 free]
@@ -57,7 +57,8 @@ test "it points at the first step that went wrong" {
 fn broken_rule(mistake: Mistake, wrong: Outcome, right: Outcome) -> Int {
   match (wrong, right) {
     (:allocated(request, got), :allocated(_, due)) => {
-      if allocator.size_needed(request, mistake) != allocator.size_needed(request, none) {
+      if allocator.size_needed(request, mistake.alone())
+          != allocator.size_needed(request, no_mistakes) {
         return 3
       }
 
@@ -71,8 +72,8 @@ fn broken_rule(mistake: Mistake, wrong: Outcome, right: Outcome) -> Int {
 fn expect_true_explanation(exercise: Exercise, mistake: Mistake, way: Way) {
   spans = spans_of(exercise.start.blocks())
   for index, operation in exercise.operations {
-    wrong = model.answer(spans, exercise.operations[..index + 1], mistake, way)
-    right = model.answer(spans, exercise.operations[..index + 1], none)
+    wrong = model.answer(spans, exercise.operations[..index + 1], [mistake], way)
+    right = model.answer(spans, exercise.operations[..index + 1], [])
     if wrong == right { continue }
 
     var expected: List<Text> = [
@@ -85,10 +86,11 @@ fn expect_true_explanation(exercise: Exercise, mistake: Mistake, way: Way) {
     }
 
     expected.push(advice(mistake))
-    expect explain(exercise, mistake, exercise.answer(mistake, way)) == expected.join("\n  ")
+    expect explain(exercise, mistake, exercise.answer(mistake.alone(), way))
+      == expected.join("\n  ")
 
-    got = exercise.steps(mistake, way)[index].outcome
-    due = exercise.steps(none)[index].outcome
+    got = exercise.steps(mistake.alone(), way)[index].outcome
+    due = exercise.steps(no_mistakes)[index].outcome
     expect advice(mistake).starts_with("Rule {broken_rule(mistake, got, due)}: ")
     return
   }
@@ -98,7 +100,7 @@ test "a diagnosis shows where the model goes wrong, and cites the rule broken th
   recipe: Recipe,
 ) {
   for mistake in Mistake.all {
-    for way in mistake.ways() { expect_true_explanation(recipe.exercise(), mistake, way) }
+    for way in mistake.alone().ways() { expect_true_explanation(recipe.exercise(), mistake, way) }
   }
 }
 
@@ -127,7 +129,7 @@ table correction(mistake: Mistake) -> (Str, Str) {
 
 test "the advice says what the rule that it cites does" {
   mistake = each(Mistake.all)
-  for way in mistake.ways() { expect_true_explanation(example(), mistake, way) }
+  for way in mistake.alone().ways() { expect_true_explanation(example(), mistake, way) }
 
   (advised, printed) = correction(mistake)
   expect advice(mistake).contains(advised)
@@ -137,7 +139,7 @@ test "the advice says what the rule that it cites does" {
 test "every mistake's diagnosis is worded as expected" {
   way = each(Way.all)
   paragraphs =
-    Mistake.all.map(mistake => explain(example(), mistake, example().answer(mistake, way)))
+    Mistake.all.map(mistake => explain(example(), mistake, example().answer(mistake.alone(), way)))
   expect paragraphs.join("\n\n") == diagnoses_text.trim_end()
 }
 
@@ -148,8 +150,8 @@ test "feedback on a near miss marks its wrong bytes, and counts its causes" (
   slip: (Address, u8)?,
 ) {
   exercise = recipe.exercise()
-  right = model.answer(spans_of(exercise.start.blocks()), exercise.operations, none)
-  var bytes = exercise.answer(made, way)
+  right = model.answer(spans_of(exercise.start.blocks()), exercise.operations, [])
+  var bytes = exercise.answer(made?.alone() else no_mistakes, way)
   if slip is some((at, byte)) { bytes[at] = byte }
 
   text = report_on(exercise, bytes)

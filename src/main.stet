@@ -8,7 +8,7 @@ import ./diagnosis
 import ./exercise { Exercise }
 import ./feedback
 import ./heap { Image }
-import ./mistakes { Mistake }
+import ./mistakes { Mistake, no_mistakes }
 import ./search
 import ./sheet
 import ./slips
@@ -43,13 +43,13 @@ fn invent(options: NewOptions) -> Exercise {
     every mistake: Mistake {
       if options.wanted.is_empty() or options.wanted.has(mistake) {
         result.tests(mistake)
-          and every way in mistake.ways() { search.is_smooth(result, mistake, way) }
+          and every way in mistake.alone().ways() { search.is_smooth(result, mistake.alone(), way) }
       }
     }
   }
 
   claim if succeeds {
-    search.is_smooth(result, none, :in_turn) and slips.has_safe_code(result)
+    search.is_smooth(result, no_mistakes, :in_turn) and slips.has_safe_code(result)
   }
 
   wanted = if options.wanted.is_empty() { Mistake.all[..] } else { options.wanted[..] }
@@ -71,7 +71,7 @@ fn read_answer(file: Path?, start: Image) -> Image {
 
 // Prints the feedback, and returns the exit code.
 fn mark(exercise: Exercise, bytes: Image) -> u8 {
-  claim result == if bytes == exercise.answer(none) { 0 } else { 1 }
+  claim result == if bytes == exercise.answer(no_mistakes) { 0 } else { 1 }
 
   verdict = diagnosis.diagnose(exercise, bytes)
   Console.print(feedback.report(exercise, bytes, verdict))

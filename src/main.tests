@@ -1,7 +1,7 @@
 // These tests run the real main on a simulated machine.
 import server/scenarios { CommandResult, run_command }
 import ./allocator { Operation }
-import ./mistakes { Way }
+import ./mistakes { MistakeSet, Way }
 import ./model { Span }
 import ./samples { Recipe }
 
@@ -164,7 +164,7 @@ fn number(digits: Str, radix: Int) -> Int {
 }
 
 // Answers as a student would, from what's printed on the page and nothing else.
-fn answer_from(page: Str, mistake: Mistake?, way: Way = :in_turn) -> Text {
+fn answer_from(page: Str, made: [Mistake], way: Way = :in_turn) -> Text {
   lines = page.lines().map(line => line.trim())
   var bytes = List<Int>(), spans = List<Span>(), operations = List<Operation>()
   for line in lines {
@@ -181,20 +181,20 @@ fn answer_from(page: Str, mistake: Mistake?, way: Way = :in_turn) -> Text {
     spans.push(Span { size: tag % 128, is_used: tag >= 128 })
   }
 
-  "00: " + model.answer(spans, operations, mistake, way).map(byte => byte.hex(2)).join(" ")
+  "00: " + model.answer(spans, operations, made, way).map(byte => byte.hex(2)).join(" ")
 }
 
 test "any sheet gives all that its answer depends on, and its own code" (
   recipe: Recipe,
-  mistake: Mistake?,
+  made: MistakeSet,
 ) {
   exercise = recipe.exercise()
   page = sheet.page(exercise)
   expect look_up(code_on(page)) == exercise and page.ends_with("check {code_on(page)}")
 
   var answer = Submission(exercise.start.bytes)
-  answer.add_lines(answer_from(page, mistake))
-  expect answer.bytes() == exercise.answer(mistake)
+  answer.add_lines(answer_from(page, made.members()))
+  expect answer.bytes() == exercise.answer(made)
 }
 
 test "a student who has only the sheet is passed, or told of their own mistake" with scenarios {
@@ -202,11 +202,11 @@ test "a student who has only the sheet is passed, or told of their own mistake" 
   way = each(Way.all)
   with_tool(() => {
     page = run_command("new --seed {seed}").stdout
-    right = run_command("check {code_on(page)}", input: answer_from(page, none, way))
+    right = run_command("check {code_on(page)}", input: answer_from(page, [], way))
     expect right.exit_code == 0 and right.stdout.contains("Right!")
 
     for made in Mistake.all {
-      wrong = run_command("check {code_on(page)}", input: answer_from(page, made, way))
+      wrong = run_command("check {code_on(page)}", input: answer_from(page, [made], way))
       expect wrong.exit_code == 1
       expect Mistake.all.filter(mistake => wrong.stdout.contains("\n{mistake.label()}:")) == [made]
     }

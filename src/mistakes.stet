@@ -15,14 +15,57 @@ pub table Mistake   | habit: Str {
 // Returns the name as it's typed on the command line.
 pub fn Mistake.label(self) -> Text { @name.replace("_", "-") }
 
+pub type SizeMistake = Mistake where it is :no_padding | :pad_first | :one_tag | :no_tags
+pub type MergeMistake = Mistake where it is :no_merge_next | :no_merge_previous | :no_merge
+
+// The mistakes that one allocator makes, each at every chance. Two or more are a combination.
+pub data MistakeSet {
+  sizing: SizeMistake? = none,
+  best_fit: Bool = false,
+  no_split: Bool = false,
+  merging: MergeMistake? = none,
+  stale_tags: Bool = false,
+}
+
+pub const no_mistakes = MistakeSet {}
+
+pub fn MistakeSet.has(self, mistake: Mistake) -> Bool {
+  match mistake {
+    :no_padding | :pad_first | :one_tag | :no_tags => @sizing == mistake
+    :best_fit => @best_fit
+    :no_split => @no_split
+    :no_merge_next | :no_merge_previous | :no_merge => @merging == mistake
+    :stale_tags => @stale_tags
+  }
+}
+
+// Adds the mistake, in place of any that it can't be combined with.
+pub fn MistakeSet.plus(self, mistake: Mistake) -> MistakeSet {
+  match mistake {
+    :no_padding | :pad_first | :one_tag | :no_tags => MistakeSet { ..self, sizing: mistake }
+    :best_fit => MistakeSet { ..self, best_fit: true }
+    :no_split => MistakeSet { ..self, no_split: true }
+    :no_merge_next | :no_merge_previous | :no_merge => MistakeSet { ..self, merging: mistake }
+    :stale_tags => MistakeSet { ..self, stale_tags: true }
+  }
+}
+
+pub fn Mistake.alone(self) -> MistakeSet {
+  claim every other: Mistake { result.has(other) == (other == self) }
+
+  no_mistakes.plus(self)
+}
+
+pub fn MistakeSet.members(self) -> List<Mistake> { Mistake.all.filter(mistake => @has(mistake)) }
+
 // How a freed block is merged with free blocks on both sides: with new tags for each merge, or
 // only for the final block. A student keeps to one way for a whole exercise.
 pub type Way = in_turn | in_one_go
 
 // Returns the ways of working that can give different bytes. The tags of the first merge only
 // matter to someone who leaves them behind.
-pub fn Mistake.ways(self) -> [Way] {
-  claim every way: Way { result.has(way) == (way == :in_turn or self == :stale_tags) }
+pub fn MistakeSet.ways(self) -> [Way] {
+  claim every way: Way { result.has(way) == (way == :in_turn or @has(:stale_tags)) }
 
-  if self == :stale_tags { Way.all[..] } else { Way.all[..1] }
+  if @stale_tags { Way.all[..] } else { Way.all[..1] }
 }

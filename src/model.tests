@@ -5,10 +5,10 @@ import ./mistakes { Mistake, Way }
 
 pub data Span { size: Int, is_used: Bool }
 
-type Model { spans: List<Span>, mistake: Mistake?, way: Way, bytes: [u8; 48] = [0; 48] }
+type Model { spans: List<Span>, made: List<Mistake>, way: Way, bytes: [u8; 48] = [0; 48] }
 
 fn Model.draw(edit self) {
-  if @mistake != :stale_tags { @bytes = [0; 48] }
+  if not @made.has(:stale_tags) { @bytes = [0; 48] }
   var at = 0
   for span in @spans {
     tag = u8(span.size + if span.is_used { 128 } else { 0 })
@@ -20,20 +20,20 @@ fn Model.draw(edit self) {
 
 fn Model.malloc(edit self, request: Int) {
   var size = request
-  if @mistake is not some(:no_tags | :pad_first) {
-    size += if @mistake == :one_tag { 1 } else { 2 }
+  if not @made.has(:no_tags) and not @made.has(:pad_first) {
+    size += if @made.has(:one_tag) { 1 } else { 2 }
   }
 
-  while size % 4 != 0 and @mistake != :no_padding { size += 1 }
-  if @mistake == :pad_first { size += 2 }
+  while size % 4 != 0 and not @made.has(:no_padding) { size += 1 }
+  if @made.has(:pad_first) { size += 2 }
 
   var fits = @spans.filter(span => not span.is_used and span.size >= size)
-  if @mistake == :best_fit { fits.sort_by(span => span.size) }
+  if @made.has(:best_fit) { fits.sort_by(span => span.size) }
   chosen = fits.first() else return
   index = @spans.find(chosen) else panic("it came from the list")
 
   @spans[index].is_used = true
-  if chosen.size - size >= 4 and @mistake != :no_split {
+  if chosen.size - size >= 4 and not @made.has(:no_split) {
     @spans[index].size = size
     @spans.insert(index + 1, Span { size: chosen.size - size, is_used: false })
   }
@@ -54,19 +54,19 @@ fn Model.free(edit self, pointer: Int) {
   @spans[index].is_used = false
   @draw()
 
-  if @mistake == :no_merge { return }
-  if @mistake != :no_merge_next { @join_if_free(index) }
-  if @mistake != :no_merge_previous { @join_if_free(index - 1) }
+  if @made.has(:no_merge) { return }
+  if not @made.has(:no_merge_next) { @join_if_free(index) }
+  if not @made.has(:no_merge_previous) { @join_if_free(index - 1) }
   @draw()
 }
 
 pub fn answer(
   take spans: List<Span>,
   operations: [Operation],
-  mistake: Mistake?,
+  made: [Mistake],
   way: Way = :in_turn,
 ) -> [u8; 48] {
-  var model = Model { spans, mistake, way }
+  var model = Model { spans, made, way }
   model.draw()
   for operation in operations {
     match operation {
@@ -81,7 +81,7 @@ pub fn answer(
 // Tries both ways for every mistake, so it doesn't assume which of them have two answers.
 pub fn answers(spans: [Span], operations: [Operation], mistake: Mistake) -> List<[u8; 48]> {
   var found = List<[u8; 48]>()
-  for way in Way.all { found.push_unique(answer(spans, operations, mistake, way)) }
+  for way in Way.all { found.push_unique(answer(spans, operations, [mistake], way)) }
   found
 }
 
@@ -90,7 +90,7 @@ pub fn causes(spans: [Span], operations: [Operation], bytes: [u8; 48]) -> List<M
 }
 
 pub fn tests(spans: [Span], operations: [Operation], mistake: Mistake) -> Bool {
-  right = answer(spans, operations, none)
+  right = answer(spans, operations, [])
   answers(spans, operations, mistake)
     .all(bytes => bytes != right and causes(spans, operations, bytes) == [mistake])
 }

@@ -3,7 +3,7 @@
 // own numbers and none of its code, so that one slip can't change both.
 import ./allocator { Operation, Request }
 import ./heap { Address, Block, Image, has_block, with_tags, without_boundary }
-import ./mistakes { Mistake, Way }
+import ./mistakes { MistakeSet, Way }
 
 // Rules 1 and 2. The block whose header is at this address, if there's one.
 pub spec fn block_from(bytes: Image, start: Int) -> Block? {
@@ -34,8 +34,8 @@ pub spec fn block_to(bytes: Image, end: Address) -> Block? {
 spec fn padded(size: Int) -> Int { (size + 3) / 4 * 4 }
 
 // Rule 3.
-pub spec fn needed(request: Request, mistake: Mistake?) -> Int {
-  match mistake {
+pub spec fn needed(request: Request, made: MistakeSet) -> Int {
+  match made.sizing {
     some(:no_padding) => request + 2
     some(:pad_first) => padded(request) + 2
     some(:one_tag) => padded(request + 1)
@@ -48,8 +48,8 @@ pub spec fn fits(bytes: Image, block: Block, size: Int) -> Bool {
   has_block(bytes, block) and not block.is_used and block.size >= size
 }
 
-pub spec fn is_as_good(block: Block, other: Block, mistake: Mistake?) -> Bool {
-  if mistake == :best_fit and block.size != other.size {
+pub spec fn is_as_good(block: Block, other: Block, made: MistakeSet) -> Bool {
+  if made.best_fit and block.size != other.size {
     block.size < other.size
   } else {
     block.start <= other.start
@@ -57,48 +57,46 @@ pub spec fn is_as_good(block: Block, other: Block, mistake: Mistake?) -> Bool {
 }
 
 // Rule 4.
-pub spec fn is_choice(bytes: Image, block: Block, size: Int, mistake: Mistake?) -> Bool {
+pub spec fn is_choice(bytes: Image, block: Block, size: Int, made: MistakeSet) -> Bool {
   fits(bytes, block, size) and every other: Block {
-    if fits(bytes, other, size) { is_as_good(block, other, mistake) }
+    if fits(bytes, other, size) { is_as_good(block, other, made) }
   }
 }
 
 // Finds the block that rule 4 describes, by trying each address from `start` on.
-pub spec fn choice(bytes: Image, size: Int, mistake: Mistake?, start: Int) -> Block? {
+pub spec fn choice(bytes: Image, size: Int, made: MistakeSet, start: Int) -> Block? {
   decreases 48 - start
-  claim if result is some(block) { is_choice(bytes, block, size, mistake) }
+  claim if result is some(block) { is_choice(bytes, block, size, made) }
   claim every block: Block {
-    if block.start >= start and is_choice(bytes, block, size, mistake) { result == block }
+    if block.start >= start and is_choice(bytes, block, size, made) { result == block }
   }
 
   if start >= 48 { return none }
-  if block_from(bytes, start) is some(block) and is_choice(bytes, block, size, mistake) {
+  if block_from(bytes, start) is some(block) and is_choice(bytes, block, size, made) {
     return block
   }
 
-  choice(bytes, size, mistake, start + 1)
+  choice(bytes, size, made, start + 1)
 }
 
 // Rules 4 and 5.
-pub spec fn after_malloc(bytes: Image, request: Request, mistake: Mistake?) -> Image {
-  size = needed(request, mistake)
-  chosen = choice(bytes, size, mistake, 0) else return bytes
+pub spec fn after_malloc(bytes: Image, request: Request, made: MistakeSet) -> Image {
+  size = needed(request, made)
+  chosen = choice(bytes, size, made, 0) else return bytes
   left_over = chosen.size - size
-  if left_over < 4 or mistake == :no_split {
-    return with_tags(bytes, Block { ..chosen, is_used: true })
-  }
+  if left_over < 4 or made.no_split { return with_tags(bytes, Block { ..chosen, is_used: true }) }
 
   placed = with_tags(bytes, Block { start: chosen.start, size, is_used: true })
   with_tags(placed, Block { start: chosen.start + size, size: left_over, is_used: false })
 }
 
 // Rule 8. Merges the blocks that meet at this address, if both are free.
-pub spec fn after_merge(bytes: Image, boundary: Int, mistake: Mistake?) -> Image {
+pub spec fn after_merge(bytes: Image, boundary: Int, made: MistakeSet) -> Image {
   high = block_from(bytes, boundary) else return bytes
   low = block_to(bytes, high.start) else return bytes
   if low.is_used or high.is_used { return bytes }
 
-  cleared = if mistake == :stale_tags { bytes } else { without_boundary(bytes, low, high) }
+  cleared = if made.stale_tags { bytes } else { without_boundary(bytes, low, high) }
   with_tags(cleared, Block { start: low.start, size: low.size + high.size, is_used: false })
 }
 
@@ -111,50 +109,44 @@ pub spec fn with_both_neighbors(bytes: Image, block: Block) -> Block? {
 }
 
 // Rules 6 and 7.
-pub spec fn after_free(bytes: Image, pointer: Address, mistake: Mistake?, way: Way) -> Image {
+pub spec fn after_free(bytes: Image, pointer: Address, made: MistakeSet, way: Way) -> Image {
   block = block_from(bytes, pointer - 1) else return bytes
   var after = with_tags(bytes, Block { ..block, is_used: false })
-  if mistake == :no_merge { return after }
-  if mistake == :stale_tags
+  if made.merging == :no_merge { return after }
+  if made.stale_tags
       and way == :in_one_go
+      and made.merging is none  // A skipped merge stays skipped.
       and with_both_neighbors(after, block) is some(whole) {
     return with_tags(after, whole)
   }
 
-  if mistake != :no_merge_next {
-    after = after_merge(after, block.start + block.size, mistake)
-  }
+  if made.merging != :no_merge_next { after = after_merge(after, block.start + block.size, made) }
 
-  if mistake != :no_merge_previous { after = after_merge(after, block.start, mistake) }
+  if made.merging != :no_merge_previous { after = after_merge(after, block.start, made) }
   after
 }
 
-pub spec fn after_call(bytes: Image, operation: Operation, mistake: Mistake?, way: Way) -> Image {
+pub spec fn after_call(bytes: Image, operation: Operation, made: MistakeSet, way: Way) -> Image {
   opaque
 
   match operation {
-    :malloc(request) => after_malloc(bytes, request, mistake)
-    :free(pointer) => after_free(bytes, pointer, mistake, way)
+    :malloc(request) => after_malloc(bytes, request, made)
+    :free(pointer) => after_free(bytes, pointer, made, way)
   }
 }
 
 pub spec fn after_calls(
   bytes: Image,
   operations: [Operation],
-  mistake: Mistake?,
+  made: MistakeSet,
   way: Way,
 ) -> Image {
   last = operations.last() else return bytes
-  after_call(
-    after_calls(bytes, operations[..operations.size - 1], mistake, way),
-    last,
-    mistake,
-    way,
-  )
+  after_call(after_calls(bytes, operations[..operations.size - 1], made, way), last, made, way)
 }
 
 // Whether the call is a malloc that no free block is large enough for.
-pub spec fn lacks_room(bytes: Image, operation: Operation, mistake: Mistake?) -> Bool {
+pub spec fn lacks_room(bytes: Image, operation: Operation, made: MistakeSet) -> Bool {
   operation is :malloc(request)
-    and every block: Block { not fits(bytes, block, needed(request, mistake)) }
+    and every block: Block { not fits(bytes, block, needed(request, made)) }
 }

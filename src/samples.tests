@@ -2,6 +2,7 @@
 import ./allocator { Operation, Request }
 import ./exercise { Exercise }
 import ./heap { Block }
+import ./mistakes { Mistake, MistakeSet, no_mistakes }
 import ./model { Span }
 
 // Lays blocks end to end. "u8 f40" is 8 bytes in use, and then 40 free.
@@ -22,6 +23,12 @@ pub fn sample(blocks: Str, take operations: List<Operation>) -> Exercise {
 
 pub fn spans_of(blocks: [Block]) -> List<Span> {
   blocks.map(block => Span { size: block.size, is_used: block.is_used })
+}
+
+pub fn set_of(made: [Mistake]) -> MistakeSet {
+  var set = no_mistakes
+  for mistake in made { set = set.plus(mistake) }
+  set
 }
 
 type Units = Int where 1 <= it <= 12

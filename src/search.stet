@@ -4,7 +4,7 @@ import random { Rng }
 import ./allocator { Operation }
 import ./exercise { Exercise, can_do }
 import ./heap { Block, alignment, heap_size }
-import ./mistakes { Mistake, Way }
+import ./mistakes { Mistake, MistakeSet, Way, no_mistakes }
 import ./rules
 import ./slips
 
@@ -44,34 +44,32 @@ fn draw_exercise(edit rng: Rng, length: Int) -> Exercise {
   Exercise.from_blocks(blocks, operations) else panic("a drawn exercise is always valid")
 }
 
-spec fn is_stuck_at(exercise: Exercise, index: Size, mistake: Mistake?, way: Way) -> Bool {
+spec fn is_stuck_at(exercise: Exercise, index: Size, made: MistakeSet, way: Way) -> Bool {
   operation = exercise.operations.get(index) else return false
-  bytes = rules.after_calls(exercise.start.bytes, exercise.operations[..index], mistake, way)
-  rules.lacks_room(bytes, operation, mistake)
+  bytes = rules.after_calls(exercise.start.bytes, exercise.operations[..index], made, way)
+  rules.lacks_room(bytes, operation, made)
 }
 
 // Whether every malloc finds room, and the heap ends up changed. A student who met anything else
 // would suspect the sheet.
-pub spec fn is_smooth(exercise: Exercise, mistake: Mistake?, way: Way) -> Bool {
-  rules.after_calls(exercise.start.bytes, exercise.operations, mistake, way) != exercise.start.bytes
-    and every index in 0..exercise.operations.size {
-      not is_stuck_at(exercise, index, mistake, way)
-    }
+pub spec fn is_smooth(exercise: Exercise, made: MistakeSet, way: Way) -> Bool {
+  rules.after_calls(exercise.start.bytes, exercise.operations, made, way) != exercise.start.bytes
+    and every index in 0..exercise.operations.size { not is_stuck_at(exercise, index, made, way) }
 }
 
-fn runs_smoothly(exercise: Exercise, mistake: Mistake?, way: Way = :in_turn) -> Bool {
-  claim result == is_smooth(exercise, mistake, way)
+fn runs_smoothly(exercise: Exercise, made: MistakeSet, way: Way = :in_turn) -> Bool {
+  claim result == is_smooth(exercise, made, way)
 
   var heap = copy exercise.start
   for done, operation in exercise.operations {
     invariant can_do(heap.bytes, exercise.operations, done)
 
     invariant heap.bytes
-      == rules.after_calls(exercise.start.bytes, exercise.operations[..done], mistake, way)
-    invariant every index in 0..done { not is_stuck_at(exercise, index, mistake, way) }
+      == rules.after_calls(exercise.start.bytes, exercise.operations[..done], made, way)
+    invariant every index in 0..done { not is_stuck_at(exercise, index, made, way) }
 
     spec before = heap
-    if allocator.apply(edit heap, operation, mistake, way) is :allocated(_, none) { return false }
+    if allocator.apply(edit heap, operation, made, way) is :allocated(_, none) { return false }
     proof allocator.other_pointers_stay_live(before, heap, operation)
   }
 
@@ -85,8 +83,8 @@ pub fn find_exercise(wanted: [Mistake], seed: u64) -> Exercise? {
   }
 
   claim if result is some(found) {
-    is_smooth(found, none, :in_turn) and every mistake in wanted {
-      every way in mistake.ways() { is_smooth(found, mistake, way) }
+    is_smooth(found, no_mistakes, :in_turn) and every mistake in wanted {
+      every way in mistake.alone().ways() { is_smooth(found, mistake.alone(), way) }
     }
   }
 
@@ -97,9 +95,9 @@ pub fn find_exercise(wanted: [Mistake], seed: u64) -> Exercise? {
   for length in 1..=max_operations {
     for _ in 0..tries_per_length {
       candidate = draw_exercise(edit rng, length)
-      is_suitable = runs_smoothly(candidate, none)
+      is_suitable = runs_smoothly(candidate, no_mistakes)
         and wanted.all(mistake => {
-          mistake.ways().all(way => runs_smoothly(candidate, mistake, way))
+          mistake.alone().ways().all(way => runs_smoothly(candidate, mistake.alone(), way))
             and candidate.tests(mistake)
         })
         and slips.has_safe_code(candidate)

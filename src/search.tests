@@ -6,23 +6,23 @@ fn found(wanted: [Mistake], seed: u64) -> Exercise {
 }
 
 // A malloc that finds no room is the only call that changes nothing.
-fn expect_smooth(exercise: Exercise, mistake: Mistake?, way: Way) {
+fn expect_smooth(exercise: Exercise, made: [Mistake], way: Way) {
   spans = spans_of(exercise.start.blocks())
   operations = exercise.operations
   for done in 0..operations.size {
-    expect model.answer(spans, operations[..done + 1], mistake, way)
-      != model.answer(spans, operations[..done], mistake, way)
+    expect model.answer(spans, operations[..done + 1], made, way)
+      != model.answer(spans, operations[..done], made, way)
   }
 
-  expect model.answer(spans, operations, mistake, way) != exercise.start.bytes
+  expect model.answer(spans, operations, made, way) != exercise.start.bytes
 }
 
 // Asks the model, and not the code that chose the exercise.
 fn expect_suits(exercise: Exercise, wanted: [Mistake]) {
   spans = spans_of(exercise.start.blocks())
-  expect_smooth(exercise, none, :in_turn)
+  expect_smooth(exercise, [], :in_turn)
   for mistake in wanted {
-    for way in Way.all { expect_smooth(exercise, mistake, way) }
+    for way in Way.all { expect_smooth(exercise, [mistake], way) }
     expect model.tests(spans, exercise.operations, mistake)
   }
 }
@@ -62,9 +62,9 @@ test "a seed repeats its exercise, and another gives a fresh one" {
 }
 
 test "an exercise mustn't run out of room, or end as it began" {
-  expect runs_smoothly(sample("f8 u40", [:malloc(5)]), none)
-  expect not runs_smoothly(sample("f8 u40", [:malloc(5), :free(9)]), :pad_first)
-  expect not runs_smoothly(sample("u8 u40", [:free(1), :malloc(5)]), none)
+  expect runs_smoothly(sample("f8 u40", [:malloc(5)]), no_mistakes)
+  expect not runs_smoothly(sample("f8 u40", [:malloc(5), :free(9)]), Mistake.pad_first.alone())
+  expect not runs_smoothly(sample("u8 u40", [:free(1), :malloc(5)]), no_mistakes)
 }
 
 test "a class of twenty gets twenty different exercises" {

@@ -4,7 +4,7 @@ import ./codes
 import ./dump { address, hex }
 import ./exercise { Exercise }
 import ./heap { Address, Block, BlockSize, Heap, alignment, tag_bytes }
-import ./mistakes { Mistake, Way }
+import ./mistakes { Mistake, MistakeSet, Way, no_mistakes }
 import ./sheet
 
 pub fn block_list(heap: Heap) -> Text {
@@ -19,7 +19,7 @@ fn tags_of(block: Block) -> Text {
 
 fn explain_size(request: Request) -> Text {
   unpadded = request + tag_bytes
-  padded = allocator.size_needed(request, none)
+  padded = allocator.size_needed(request, no_mistakes)
   padding = if padded == unpadded {
     "already a multiple of {alignment}"
   } else {
@@ -81,8 +81,8 @@ fn explain_release(release: Release) -> List<Text> {
   lines
 }
 
-fn answer_rows(exercise: Exercise, mistake: Mistake?, way: Way = :in_turn) -> Text {
-  dump.changed_rows(exercise.answer(mistake, way), exercise.start.bytes)
+fn answer_rows(exercise: Exercise, made: MistakeSet, way: Way = :in_turn) -> Text {
+  dump.changed_rows(exercise.answer(made, way), exercise.start.bytes)
 }
 
 pub fn worked(exercise: Exercise) -> Text {
@@ -93,7 +93,7 @@ pub fn worked(exercise: Exercise) -> Text {
     "    {block_list(before)}",
   ]
 
-  for index, step in exercise.steps(none) {
+  for index, step in exercise.steps(no_mistakes) {
     reasons = match step.outcome {
       :allocated(request, placement) => [explain_size(request)] + explain_placement(placement)
       :released(release) => explain_release(release)
@@ -108,7 +108,7 @@ pub fn worked(exercise: Exercise) -> Text {
   }
 
   paragraphs.push("So these bytes end up different:")
-  paragraphs.push(answer_rows(exercise, none))
+  paragraphs.push(answer_rows(exercise, no_mistakes))
   paragraphs.join("\n\n")
 }
 
@@ -121,10 +121,10 @@ pub fn key(exercise: Exercise) -> Text {
   for mistake in Mistake.all {
     if not exercise.tests(mistake) { continue }
     paragraphs.push("{mistake.label()}: {mistake.habit}")
-    paragraphs.push(answer_rows(exercise, mistake))
-    if exercise.answer(mistake, :in_one_go) != exercise.answer(mistake) {
+    paragraphs.push(answer_rows(exercise, mistake.alone()))
+    if exercise.answer(mistake.alone(), :in_one_go) != exercise.answer(mistake.alone()) {
       paragraphs.push("Or, if three blocks are merged in one go:")
-      paragraphs.push(answer_rows(exercise, mistake, :in_one_go))
+      paragraphs.push(answer_rows(exercise, mistake.alone(), :in_one_go))
     }
   }
 

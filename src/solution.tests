@@ -4,9 +4,9 @@ import ./model
 import ./narration
 import ./samples { Recipe, sample, spans_of }
 
-test "the working ends at the answer" (recipe: Recipe, mistake: Mistake?) {
+test "the working ends at the answer" (recipe: Recipe, made: MistakeSet) {
   exercise = recipe.exercise()
-  expect exercise.steps(mistake).last()?.after.bytes == exercise.answer(mistake)
+  expect exercise.steps(made).last()?.after.bytes == exercise.answer(made)
 }
 
 test "it explains an exact fit, a malloc with no room, and a free with no merge" {
@@ -38,7 +38,8 @@ test "the key has one grid for stale tags if both ways end with the same bytes" 
     sample("f12 u12 u24", [:free(13)]),
     sample("f8 u8 f32", [:free(9), :malloc(6)]),  // The malloc writes over the freed header.
   )
-  expect key(exercise).ends_with("merged block\n\n{answer_rows(exercise, :stale_tags)}")
+  expect key(exercise)
+    .ends_with("merged block\n\n{answer_rows(exercise, Mistake.stale_tags.alone())}")
 }
 
 fn byte_in(word: Str) -> u8 {
@@ -66,7 +67,7 @@ fn expect_true_working(exercise: Exercise) {
   var bytes = exercise.start.bytes
   expect paragraphs[2].trim() == narration.block_list(bytes)
   for index, operation in exercise.operations {
-    after = model.answer(spans, exercise.operations[..index + 1], none)
+    after = model.answer(spans, exercise.operations[..index + 1], [])
     step = paragraphs[3 + 3 * index..]
     heading = "Step {index + 1}: {narration.call(operation)}"
     expect step[0] == ([heading] + narration.sentences(operation, bytes, after)).join("\n  ")
@@ -102,7 +103,7 @@ fn expect_stale_tags_recognized(exercise: Exercise) {
     if line.starts_with("  ") and not line.contains("become 00") { follow(edit bytes, line) }
   }
 
-  if bytes == exercise.answer(none) { return }
+  if bytes == exercise.answer(no_mistakes) { return }
   verdict = diagnosis.diagnose(exercise, bytes)
   expect verdict is :wrong(causes) and causes.has(:stale_tags)
   if exercise.tests(:stale_tags) { expect verdict == :wrong([:stale_tags]) }
