@@ -58,6 +58,38 @@ pub fn Mistake.alone(self) -> MistakeSet {
 
 pub fn MistakeSet.members(self) -> List<Mistake> { Mistake.all.filter(mistake => @has(mistake)) }
 
+pub const max_mistakes = 5  // One for each of a set's fields.
+
+pub type SetSize = Int where 0 <= it <= max_mistakes
+
+pub fn MistakeSet.size(self) -> SetSize { Mistake.all.count(mistake => @has(mistake)) }
+
+pub fn MistakeSet.label(self) -> Text { @members().map(mistake => mistake.label()).join("+") }
+
+// Gives each set once: by fewest mistakes, then by the first mistake, then the second, and so on.
+pub fn in_list_order(sets: [MistakeSet]) -> List<MistakeSet> {
+  claim every set: MistakeSet { result.has(set) == sets.has(set) }
+
+  var sorted = sets.sorted_by(set => (set.size(), set.members().map(mistake => Int(mistake))))
+  sorted.dedup()
+  sorted
+}
+
+fn list_sets(size: SetSize) -> List<MistakeSet> {
+  var sets: List<MistakeSet> = [no_mistakes]
+  for mistake in Mistake.all { sets += sets.map(set => set.plus(mistake)) }
+  in_list_order(sets.filter(set => set.size() == size))
+}
+
+const sets_by_size = List.filled_by(max_mistakes + 1, size => list_sets(size))
+
+// Returns every set of this many mistakes, in list order.
+pub fn sets_of_size(size: SetSize) -> [MistakeSet] {
+  claim every set: MistakeSet { result.has(set) == (set.size() == size) }
+
+  sets_by_size[size]
+}
+
 // How a freed block is merged with free blocks on both sides: with new tags for each merge, or
 // only for the final block. A student keeps to one way for a whole exercise.
 pub type Way = in_turn | in_one_go

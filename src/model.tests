@@ -3,6 +3,20 @@
 import ./allocator { Operation }
 import ./mistakes { Mistake, Way }
 
+// Lists each way to add `count` later mistakes to these, without two about a block's size or two
+// that skip merges.
+fn extensions(made: [Mistake], count: Int) -> List<List<Mistake>> {
+  if made.count(mistake => Mistake.all[..4].has(mistake)) > 1 { return [] }
+  if made.count(mistake => mistake.name.starts_with("no_merge")) > 1 { return [] }
+  if count == 0 { return [made] }
+  Mistake.all
+    .filter(next => made.all(earlier => Int(earlier) < Int(next)))
+    .flat_map(next => extensions(made + [next], count - 1))
+}
+
+// For each number of mistakes from 0 to 10, all that can be made together, in list order.
+pub const by_count = List.filled_by(11, count => extensions([], count))
+
 pub data Span { size: Int, is_used: Bool }
 
 type Model { spans: List<Span>, made: List<Mistake>, way: Way, bytes: [u8; 48] = [0; 48] }
