@@ -1,27 +1,43 @@
 // Decides whether an answer is right, and which mistakes explain it if it isn't.
 import ./exercise { Exercise }
 import ./heap { Image }
-import ./mistakes { Mistake, Way, no_mistakes }
+import ./mistakes { Mistake, MistakeSet, Way, max_mistakes, no_mistakes, sets_of_size }
 
-pub type Verdict = right | wrong(causes: List<Mistake>)
+pub type Verdict = right | wrong(causes: List<MistakeSet>)
 
-// Tries every mistake, and not just those that the exercise tests.
+// Whether these mistakes give the bytes, and no fewer do.
+pub spec fn is_simplest(exercise: Exercise, bytes: Image, made: MistakeSet) -> Bool {
+  exercise.gives(bytes, made) and every other: MistakeSet {
+    if other.size() < made.size() { not exercise.gives(bytes, other) }
+  }
+}
+
+// Tries every mistake and combination, and not just those that the exercise tests.
 pub fn diagnose(exercise: Exercise, bytes: Image) -> Verdict {
   claim (result is :right) == (bytes == exercise.answer(no_mistakes))
 
-  // A mistake is named if one of its ways of working gives the student's bytes, and only then.
+  // A single mistake is named if one of its ways of working gives the student's bytes, and only
+  // then.
   claim if result is :wrong(causes) {
     every mistake: Mistake {
-      causes.has(mistake)
-        == any way in mistake.alone().ways() { exercise.answer(mistake.alone(), way) == bytes }
+      causes.has(mistake.alone()) == exercise.gives(bytes, mistake.alone())
     }
+  }
+
+  claim if result is :wrong(causes) {
+    every made: MistakeSet { causes.has(made) == is_simplest(exercise, bytes, made) }
   }
 
   claim never panics
   claim terminates
 
   if bytes == exercise.answer(no_mistakes) { return :right }
-  :wrong(Mistake.all.filter(mistake => exercise.way_to(bytes, mistake.alone()) is not none))
+  for size in 1..=max_mistakes {
+    causes = sets_of_size(size).filter(made => exercise.way_to(bytes, made) is not none)
+    if not causes.is_empty() { return :wrong(causes) }
+  }
+
+  :wrong([])
 }
 
 // A student who makes a tested mistake, in any of its ways, is never passed, or blamed for another
@@ -30,6 +46,8 @@ pub proof fn tested_mistake_is_recognized(exercise: Exercise, made: Mistake, way
   require exercise.tests(made), made.alone().ways().has(way)
 
   claim if diagnose(exercise, exercise.answer(made.alone(), way)) returns verdict {
-    verdict is :wrong(causes) and causes.has(made) and every cause in causes { cause == made }
+    verdict is :wrong(causes)
+      and causes.has(made.alone())
+      and every cause in causes { cause == made.alone() }
   }
 }

@@ -1,19 +1,33 @@
 import ./heap { Address, Heap }
 import ./model
-import ./samples { Recipe, layout, sample, spans_of }
+import ./samples { Recipe, layout, sample, set_of, spans_of }
 
 fn verdict_on(answer: Str) -> Verdict {
   diagnose(sample("u8 f8 u32", [:free(1), :malloc(5)]), Heap(layout(answer)).bytes)
 }
 
+fn blames(causes: [List<Mistake>]) -> Verdict { :wrong(causes.map(made => set_of(made))) }
+
 expect verdict_on("u8 f8 u32") == :right
-expect verdict_on("u7 f9 u32") == :wrong([:no_padding])
-expect verdict_on("u16 u32") == :wrong([:no_split])
+expect verdict_on("u7 f9 u32") == blames([[:no_padding]])
+expect verdict_on("u16 u32") == blames([[:no_split]])
 expect verdict_on("u12 f4 u32") == :wrong([])
 
 test "mistakes that give the same bytes are all named" {
   expect diagnose(sample("u8 f40", [:free(1)]), Heap(layout("f8 f40")).bytes)
-    == :wrong([:no_merge_next, :no_merge])
+    == blames([[:no_merge_next], [:no_merge]])
+}
+
+test "combinations are named if no single mistake gives the bytes, and only the smallest" {
+  // Adding best-fit or stale-tags to either gives these bytes too.
+  expect diagnose(sample("u8 f40", [:free(1), :malloc(9)]), Heap(layout("f8 u11 f29")).bytes)
+    == blames([[:no_padding, :no_merge_next], [:no_padding, :no_merge]])
+}
+
+test "a mistake that another hides isn't named" {
+  exercise = sample("u8 f8 u32", [:free(1), :malloc(5)])
+  expect diagnose(exercise, exercise.answer(set_of([:no_padding, :no_split])))
+    == blames([[:no_split]])
 }
 
 // Two blocks are each freed between free ones. These are the stale tags left in their headers.
@@ -26,10 +40,20 @@ fn verdict_on_headers(first: u8, second: u8) -> Verdict {
 }
 
 test "stale tags are recognized in either way, but not in a mix of the two" {
-  expect verdict_on_headers(0x0C, 0x10) == :wrong([:stale_tags])
-  expect verdict_on_headers(0x08, 0x04) == :wrong([:stale_tags])
+  expect verdict_on_headers(0x0C, 0x10) == blames([[:stale_tags]])
+  expect verdict_on_headers(0x08, 0x04) == blames([[:stale_tags]])
   expect verdict_on_headers(0x08, 0x10) == :wrong([])
   expect verdict_on_headers(0x0C, 0x04) == :wrong([])
+}
+
+fn expect_model_verdict(exercise: Exercise, made: MistakeSet, way: Way, slip: (Address, u8)?) {
+  spans = spans_of(exercise.start.blocks())
+  var bytes = model.answer(spans, exercise.operations, made.members(), way)
+  if slip is some((at, byte)) { bytes[at] = byte }
+
+  causes = model.causes(spans, exercise.operations, bytes)
+  is_right = model.answer(spans, exercise.operations, []) == bytes
+  expect diagnose(exercise, bytes) == if is_right { :right } else { blames(causes) }
 }
 
 test "a near miss is only blamed on a mistake that gives every byte of it" (
@@ -38,13 +62,13 @@ test "a near miss is only blamed on a mistake that gives every byte of it" (
   way: Way,
   slip: (Address, u8)?,
 ) {
-  exercise = recipe.exercise()
-  spans = spans_of(exercise.start.blocks())
-  var bytes =
-    model.answer(spans, exercise.operations, if made is some(one) { [one][..] } else { [] }, way)
-  if slip is some((at, byte)) { bytes[at] = byte }
+  expect_model_verdict(recipe.exercise(), made?.alone() else no_mistakes, way, slip)
+}
 
-  causes = model.causes(spans, exercise.operations, bytes)
-  is_right = model.answer(spans, exercise.operations, []) == bytes
-  expect diagnose(exercise, bytes) == if is_right { :right } else { :wrong(causes) }
+test "a combination's bytes are blamed on the fewest mistakes that give them" (
+  recipe: Recipe,
+  made: MistakeSet,
+  way: Way,
+) {
+  expect_model_verdict(recipe.exercise(), made, way, none)
 }

@@ -111,6 +111,11 @@ pub fn Exercise.steps(self, made: MistakeSet, way: Way = :in_turn) -> List<Step>
   steps
 }
 
+// Whether one of the ways of making the mistakes ends with these bytes.
+pub spec fn Exercise.gives(self, bytes: Image, made: MistakeSet) -> Bool {
+  any way in made.ways() { @answer(made, way) == bytes }
+}
+
 // Returns a way of making the mistakes that ends with these bytes, if there's one.
 pub fn Exercise.way_to(self, bytes: Image, made: MistakeSet) -> Way? {
   claim match result {

@@ -4,7 +4,7 @@ import ./diagnosis { Verdict }
 import ./dump
 import ./exercise { Exercise }
 import ./heap { Image }
-import ./mistakes { Mistake, no_mistakes }
+import ./mistakes { Mistake, MistakeSet, Way, no_mistakes }
 import ./sheet
 import ./solution
 
@@ -21,19 +21,16 @@ table advice(mistake: Mistake) -> Str {
   :stale_tags          => "Rule 8: the two tags where merged blocks met become 00."
 }
 
-// Shows the first step at which the mistake makes a difference, on its way to the student's bytes.
-fn explain(exercise: Exercise, mistake: Mistake, bytes: Image) -> Text {
-  proved require bytes != exercise.answer(no_mistakes)
-  proved require any way in mistake.alone().ways() {
-    exercise.answer(mistake.alone(), way) == bytes
-  }
+data Paragraph { step_index: Size, text: Text }
 
+// Shows the first step at which one of the mistakes makes a difference, given the others.
+fn explain_mistake(exercise: Exercise, made: MistakeSet, way: Way, mistake: Mistake) -> Paragraph {
+  proved require exercise.answer(made, way) != exercise.answer(made.without(mistake), way)
   claim never panics
 
-  way = exercise.way_to(bytes, mistake.alone()) else panic("a diagnosed mistake gives these bytes")
-  right = exercise.steps(no_mistakes)
-  for index, step in exercise.steps(mistake.alone(), way) {
-    expected = right[index].after
+  steps_without = exercise.steps(made.without(mistake), way)
+  for index, step in exercise.steps(made, way) {
+    expected = steps_without[index].after
     if step.after == expected { continue }
 
     var lines: List<Text> = [
@@ -48,19 +45,34 @@ fn explain(exercise: Exercise, mistake: Mistake, bytes: Image) -> Text {
     }
 
     lines.push(advice(mistake))
-    return lines.join("\n  ")
+    return Paragraph { step_index: index, text: lines.join("\n  ") }
   }
 
-  panic("a diagnosed mistake gives a wrong answer")
+  panic("each diagnosed mistake changes the answer")
 }
 
-table introduction(cause_count: Size) -> Str {
-  0    => "No diagnosis: no single known mistake gives exactly your bytes."
-  1    => "Diagnosis: an allocator with this mistake gives exactly your bytes."
-  else => """
-    Diagnosis: an allocator with any one of these mistakes gives exactly your bytes.
-    This exercise can't tell them apart.
-    """
+// Shows how the mistakes lead to the student's bytes.
+fn explain(exercise: Exercise, made: MistakeSet, bytes: Image) -> Text {
+  proved require diagnosis.is_simplest(exercise, bytes, made)
+  claim never panics
+
+  way = exercise.way_to(bytes, made) else panic("the diagnosed mistakes give these bytes")
+  var paragraphs = made.members().map(mistake => explain_mistake(exercise, made, way, mistake))
+  paragraphs.sort_by(paragraph => paragraph.step_index)  // Ties stay in the name's order.
+  text = paragraphs.map(paragraph => paragraph.text).join("\n\n")
+  if made.is_combination() { "Together: {made.label()}\n\n{text}" } else { text }
+}
+
+fn introduction(causes: [MistakeSet]) -> Text {
+  kind = if causes.any(made => made.is_combination()) { "combination" } else { "mistake" }
+  match causes.size {
+    0 => "No diagnosis: no known mistake or combination gives exactly your bytes."
+    1 => "Diagnosis: an allocator with this {kind} gives exactly your bytes."
+    else => """
+      Diagnosis: an allocator with any one of these {kind}s gives exactly your bytes.
+      This exercise can't tell them apart.
+      """
+  }
 }
 
 pub fn report(exercise: Exercise, bytes: Image, verdict: Verdict) -> Text {
@@ -72,8 +84,8 @@ pub fn report(exercise: Exercise, bytes: Image, verdict: Verdict) -> Text {
     :wrong(causes) => {
       paragraphs.push("Not right yet. This is your heap, with ^^ under each wrong byte:")
       paragraphs.push(dump.marked_rows(bytes, exercise.answer(no_mistakes)))
-      paragraphs.push(introduction(causes.size))
-      for mistake in causes { paragraphs.push(explain(exercise, mistake, bytes)) }
+      paragraphs.push(introduction(causes))
+      for made in causes { paragraphs.push(explain(exercise, made, bytes)) }
     }
   }
 

@@ -1,9 +1,8 @@
 import ./allocator { Outcome }
 import ./heap { Address, Heap }
-import ./mistakes { Way }
 import ./model
 import ./narration
-import ./samples { Recipe, layout, sample, spans_of }
+import ./samples { Recipe, layout, sample, set_of, spans_of }
 
 const diagnoses_text: Str = embed "../test/expected/diagnoses.txt"
 
@@ -13,22 +12,25 @@ fn report_on(exercise: Exercise, bytes: Image) -> Text {
   report(exercise, bytes, diagnosis.diagnose(exercise, bytes))
 }
 
-fn named_in(text: Str) -> List<Mistake> {
-  Mistake.all.filter(mistake => text.contains("\n{mistake.label()}:"))
+// Returns the names of the combinations in a report, or else of its single mistakes.
+fn named_in(text: Str) -> List<Text> {
+  combinations = text.lines().filter_map(line => line.strip_prefix("Together: "))
+  if not combinations.is_empty() { return combinations.map(name => "{name}") }
+  Mistake.all.map(mistake => mistake.label()).filter(name => text.contains("\n{name}:"))
 }
 
 test "feedback names the mistakes that give its bytes, and ends with the solution" (
   recipe: Recipe,
-  made: Mistake?,
+  made: MistakeSet,
   way: Way,
 ) {
   exercise = recipe.exercise()
-  bytes = exercise.answer(made?.alone() else no_mistakes, way)
+  bytes = exercise.answer(made, way)
   text = report_on(exercise, bytes)
   is_right = bytes == exercise.answer(no_mistakes)
   expect text.contains("Right!") == is_right
   causes = model.causes(spans_of(exercise.start.blocks()), exercise.operations, bytes)
-  expect named_in(text) == causes.filter(_ => not is_right)
+  expect named_in(text) == causes.filter(_ => not is_right).map(cause => model.name(cause))
   expect text.ends_with(solution.worked(exercise))
 }
 
@@ -37,14 +39,15 @@ test "it says when the exercise can't tell two mistakes apart" {
   expect text.contains("This exercise can't tell them apart.")
 }
 
-test "two mistakes at once get no diagnosis" {
+test "two mistakes at once are diagnosed together" {
   text = report_on(sample("u8 f40", [:free(1), :malloc(9)]), Heap(layout("f8 u11 f29")).bytes)
-  expect text.contains("No diagnosis") and named_in(text).is_empty()
+  expect named_in(text) == ["no-padding+no-merge-next", "no-padding+no-merge"]
 }
 
 test "it points at the first step that went wrong" {
   exercise = sample("u8 f40", [:free(1), :malloc(9), :malloc(1)])
-  expect explain(exercise, :no_padding, exercise.answer(Mistake.no_padding.alone())) == """
+  made = Mistake.no_padding.alone()
+  expect explain(exercise, made, exercise.answer(made)) == """
     no-padding: forgets to pad a block's size
       That first matters at step 2, malloc(9).
         It gives:   [11 used][37 free]
@@ -54,14 +57,10 @@ test "it points at the first step that went wrong" {
 }
 
 // Returns the number of the first rule at which the two allocators part ways.
-fn broken_rule(mistake: Mistake, wrong: Outcome, right: Outcome) -> Int {
+fn broken_rule(made: MistakeSet, others: MistakeSet, wrong: Outcome, right: Outcome) -> Int {
   match (wrong, right) {
     (:allocated(request, got), :allocated(_, due)) => {
-      if allocator.size_needed(request, mistake.alone())
-          != allocator.size_needed(request, no_mistakes) {
-        return 3
-      }
-
+      if allocator.size_needed(request, made) != allocator.size_needed(request, others) { return 3 }
       if got?.chosen != due?.chosen { 4 } else { 5 }
     }
     (:released(got), :released(due)) => if got.merged != due.merged { 7 } else { 8 }
@@ -69,38 +68,60 @@ fn broken_rule(mistake: Mistake, wrong: Outcome, right: Outcome) -> Int {
   }
 }
 
-fn expect_true_explanation(exercise: Exercise, mistake: Mistake, way: Way) {
+fn expect_true_explanation(exercise: Exercise, made: [Mistake], way: Way) {
   spans = spans_of(exercise.start.blocks())
+  bytes = model.answer(spans, exercise.operations, made, way)
+  var paragraphs = List<Text>(), waiting: List<Mistake> = copy made
+  if made.size > 1 { paragraphs.push("Together: {model.name(made)}") }
   for index, operation in exercise.operations {
-    wrong = model.answer(spans, exercise.operations[..index + 1], [mistake], way)
-    right = model.answer(spans, exercise.operations[..index + 1], [])
-    if wrong == right { continue }
+    wrong = model.answer(spans, exercise.operations[..index + 1], made, way)
+    for mistake in copy waiting {
+      others = made.filter(other => other != mistake)
+      right = model.answer(spans, exercise.operations[..index + 1], others, way)
+      if wrong == right { continue }
 
-    var expected: List<Text> = [
-      "{mistake.label()}: {mistake.habit}",
-      "That first matters at step {index + 1}, {narration.call(operation)}.",
-    ]
-    if mistake != :stale_tags {
-      expected.push("  It gives:   {narration.block_list(wrong)}")
-      expected.push("  instead of: {narration.block_list(right)}")
+      var expected: List<Text> = [
+        "{mistake.label()}: {mistake.habit}",
+        "That first matters at step {index + 1}, {narration.call(operation)}.",
+      ]
+      if mistake != :stale_tags {
+        expected.push("  It gives:   {narration.block_list(wrong)}")
+        expected.push("  instead of: {narration.block_list(right)}")
+      }
+
+      expected.push(advice(mistake))
+      paragraphs.push(expected.join("\n  "))
+      waiting.retain(other => other != mistake)
+
+      got = exercise.steps(set_of(made), way)[index].outcome
+      due = exercise.steps(set_of(others), way)[index].outcome
+      rule = broken_rule(set_of(made), set_of(others), got, due)
+      expect advice(mistake).starts_with("Rule {rule}: ")
     }
-
-    expected.push(advice(mistake))
-    expect explain(exercise, mistake, exercise.answer(mistake.alone(), way))
-      == expected.join("\n  ")
-
-    got = exercise.steps(mistake.alone(), way)[index].outcome
-    due = exercise.steps(no_mistakes)[index].outcome
-    expect advice(mistake).starts_with("Rule {broken_rule(mistake, got, due)}: ")
-    return
   }
+
+  if paragraphs.is_empty() { return }
+  expect explain(exercise, set_of(made), bytes) == paragraphs.join("\n\n")
 }
 
 test "a diagnosis shows where the model goes wrong, and cites the rule broken there" (
   recipe: Recipe,
 ) {
   for mistake in Mistake.all {
-    for way in mistake.alone().ways() { expect_true_explanation(recipe.exercise(), mistake, way) }
+    for way in mistake.alone().ways() { expect_true_explanation(recipe.exercise(), [mistake], way) }
+  }
+}
+
+test "a combination's diagnosis shows where each of its mistakes first matters" (
+  recipe: Recipe,
+  made: MistakeSet,
+  way: Way,
+) {
+  exercise = recipe.exercise()
+  bytes = exercise.answer(made, way)
+  for cause in model.causes(spans_of(exercise.start.blocks()), exercise.operations, bytes) {
+    cause_way = exercise.way_to(bytes, set_of(cause)) else panic("the model found a way")
+    expect_true_explanation(exercise, cause, cause_way)
   }
 }
 
@@ -129,7 +150,7 @@ table correction(mistake: Mistake) -> (Str, Str) {
 
 test "the advice says what the rule that it cites does" {
   mistake = each(Mistake.all)
-  for way in mistake.alone().ways() { expect_true_explanation(example(), mistake, way) }
+  for way in mistake.alone().ways() { expect_true_explanation(example(), [mistake], way) }
 
   (advised, printed) = correction(mistake)
   expect advice(mistake).contains(advised)
@@ -138,8 +159,9 @@ test "the advice says what the rule that it cites does" {
 
 test "every mistake's diagnosis is worded as expected" {
   way = each(Way.all)
-  paragraphs =
-    Mistake.all.map(mistake => explain(example(), mistake, example().answer(mistake.alone(), way)))
+  paragraphs = Mistake.all.map(
+    mistake => explain(example(), mistake.alone(), example().answer(mistake.alone(), way))
+  )
   expect paragraphs.join("\n\n") == diagnoses_text.trim_end()
 }
 
@@ -159,9 +181,11 @@ test "feedback on a near miss marks its wrong bytes, and counts its causes" (
   if bytes == right { return }
 
   causes = model.causes(spans_of(exercise.start.blocks()), exercise.operations, bytes)
-  expect named_in(text) == causes
+  expect named_in(text) == causes.map(cause => model.name(cause))
   expect text.contains("each wrong byte:\n\n{dump.marked_rows(bytes, right)}\n\n")
   expect text.contains("No diagnosis") == (causes.size == 0)
-  expect text.contains("with this mistake") == (causes.size == 1)
+  kind = if causes.any(cause => cause.size > 1) { "combination" } else { "mistake" }
+  expect text.contains("with this {kind} ") == (causes.size == 1)
+  expect text.contains("one of these {kind}s ") == (causes.size > 1)
   expect text.contains("can't tell them apart") == (causes.size > 1)
 }

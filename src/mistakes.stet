@@ -50,6 +50,18 @@ pub fn MistakeSet.plus(self, mistake: Mistake) -> MistakeSet {
   }
 }
 
+pub fn MistakeSet.without(self, mistake: Mistake) -> MistakeSet {
+  claim every other: Mistake { result.has(other) == (@has(other) and other != mistake) }
+
+  MistakeSet {
+    sizing: if @sizing == mistake { none } else { @sizing },
+    best_fit: @best_fit and mistake != :best_fit,
+    no_split: @no_split and mistake != :no_split,
+    merging: if @merging == mistake { none } else { @merging },
+    stale_tags: @stale_tags and mistake != :stale_tags,
+  }
+}
+
 pub fn Mistake.alone(self) -> MistakeSet {
   claim every other: Mistake { result.has(other) == (other == self) }
 
@@ -63,6 +75,8 @@ pub const max_mistakes = 5  // One for each of a set's fields.
 pub type SetSize = Int where 0 <= it <= max_mistakes
 
 pub fn MistakeSet.size(self) -> SetSize { Mistake.all.count(mistake => @has(mistake)) }
+
+pub fn MistakeSet.is_combination(self) -> Bool { @size() > 1 }
 
 pub fn MistakeSet.label(self) -> Text { @members().map(mistake => mistake.label()).join("+") }
 

@@ -93,18 +93,28 @@ pub fn answer(
 }
 
 // Tries both ways for every mistake, so it doesn't assume which of them have two answers.
-pub fn answers(spans: [Span], operations: [Operation], mistake: Mistake) -> List<[u8; 48]> {
+pub fn answers(spans: [Span], operations: [Operation], made: [Mistake]) -> List<[u8; 48]> {
   var found = List<[u8; 48]>()
-  for way in Way.all { found.push_unique(answer(spans, operations, [mistake], way)) }
+  for way in Way.all { found.push_unique(answer(spans, operations, made, way)) }
   found
 }
 
-pub fn causes(spans: [Span], operations: [Operation], bytes: [u8; 48]) -> List<Mistake> {
-  Mistake.all.filter(mistake => answers(spans, operations, mistake).has(bytes))
+// Returns the explanations that have the fewest mistakes. For the right bytes, that's `[[]]`.
+pub fn causes(spans: [Span], operations: [Operation], bytes: [u8; 48]) -> List<List<Mistake>> {
+  for sets in by_count {
+    found = sets.filter(made => answers(spans, operations, made).has(bytes))
+    if not found.is_empty() { return found }
+  }
+
+  []
+}
+
+pub fn name(made: [Mistake]) -> Text {
+  made.map(mistake => mistake.name.replace("_", "-")).join("+")
 }
 
 pub fn tests(spans: [Span], operations: [Operation], mistake: Mistake) -> Bool {
   right = answer(spans, operations, [])
-  answers(spans, operations, mistake)
-    .all(bytes => bytes != right and causes(spans, operations, bytes) == [mistake])
+  answers(spans, operations, [mistake])
+    .all(bytes => bytes != right and causes(spans, operations, bytes) == [[mistake]])
 }

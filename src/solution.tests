@@ -105,8 +105,8 @@ fn expect_stale_tags_recognized(exercise: Exercise) {
 
   if bytes == exercise.answer(no_mistakes) { return }
   verdict = diagnosis.diagnose(exercise, bytes)
-  expect verdict is :wrong(causes) and causes.has(:stale_tags)
-  if exercise.tests(:stale_tags) { expect verdict == :wrong([:stale_tags]) }
+  expect verdict is :wrong(causes) and causes.has(Mistake.stale_tags.alone())
+  if exercise.tests(:stale_tags) { expect verdict == :wrong([Mistake.stale_tags.alone()]) }
 }
 
 test "following the solution, but clearing no tags, is recognized as stale-tags" (recipe: Recipe) {
@@ -121,7 +121,7 @@ test "the key gives each mistake that the model separates, with that mistake's a
   var expected = "ANSWER KEY {codes.encode(exercise)}\n\n{worked(exercise)}\n\nMISTAKES TESTED"
   for mistake in Mistake.all {
     if not model.tests(spans, exercise.operations, mistake) { continue }
-    grids = model.answers(spans, exercise.operations, mistake)
+    grids = model.answers(spans, exercise.operations, [mistake])
       .map(answer => dump.changed_rows(answer, exercise.start.bytes))
     expected.add("\n\n{mistake.label()}: {mistake.habit}\n\n")
     expected.add(grids.join("\n\nOr, if three blocks are merged in one go:\n\n"))
