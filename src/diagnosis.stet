@@ -40,14 +40,12 @@ pub fn diagnose(exercise: Exercise, bytes: Image) -> Verdict {
   :wrong([])
 }
 
-// A student who makes a tested mistake, in any of its ways, is never passed, or blamed for another
-// one.
-pub proof fn tested_mistake_is_recognized(exercise: Exercise, made: Mistake, way: Way) {
-  require exercise.tests(made), made.alone().ways().has(way)
+// A student who makes a tested mistake or combination, in any of its ways, is never passed, or
+// blamed for another one.
+pub proof fn tested_mistake_is_recognized(exercise: Exercise, made: MistakeSet, way: Way) {
+  require exercise.tests(made), made.ways().has(way)
 
-  claim if diagnose(exercise, exercise.answer(made.alone(), way)) returns verdict {
-    verdict is :wrong(causes)
-      and causes.has(made.alone())
-      and every cause in causes { cause == made.alone() }
+  claim if diagnose(exercise, exercise.answer(made, way)) returns verdict {
+    verdict is :wrong(causes) and causes.has(made) and every cause in causes { cause == made }
   }
 }

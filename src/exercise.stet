@@ -1,7 +1,7 @@
 // An exercise: a heap, and some operations to do on it.
 import ./allocator { Operation, Outcome }
 import ./heap { Block, Heap, Image, alignment, fills_heap, has_block }
-import ./mistakes { Mistake, MistakeSet, Way, no_mistakes }
+import ./mistakes { MistakeSet, Way, no_mistakes, sets_of_size }
 import ./rules
 
 pub type Exercise { pub readonly start: Heap, pub readonly operations: List<Operation> }
@@ -133,20 +133,24 @@ pub fn Exercise.way_to(self, bytes: Image, made: MistakeSet) -> Way? {
   none
 }
 
-// Returns whether each of the mistake's answers is its own, which neither the right allocator nor
-// any other mistake gives.
-pub fn Exercise.tests(self, mistake: Mistake) -> Bool {
-  claim result == every way in mistake.alone().ways() {
-    @answer(mistake.alone(), way) != @answer(no_mistakes) and every other: Mistake {
-      other == mistake or every other_way in other.alone().ways() {
-        @answer(other.alone(), other_way) != @answer(mistake.alone(), way)
+// Returns whether each answer of this mistake or combination is its own, which neither the right
+// allocator nor any other with as few mistakes gives.
+pub fn Exercise.tests(self, made: MistakeSet) -> Bool {
+  claim result == every way in made.ways() {
+    @answer(made, way) != @answer(no_mistakes) and every other: MistakeSet {
+      other == made or other.size() > made.size() or not @gives(@answer(made, way), other)
+    }
+  }
+
+  for way in made.ways() {
+    answer = @answer(made, way)
+    if answer == @answer(no_mistakes) { return false }
+    for size in 1..=made.size() {
+      if sets_of_size(size).any(other => other != made and @way_to(answer, other) is not none) {
+        return false
       }
     }
   }
 
-  mistake.alone().ways().all(way => {
-    answer = @answer(mistake.alone(), way)
-    answer != @answer(no_mistakes)
-      and Mistake.all.all(other => other == mistake or @way_to(answer, other.alone()) is none)
-  })
+  true
 }

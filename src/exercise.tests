@@ -1,12 +1,13 @@
+import ./mistakes { Mistake }
 import ./model
-import ./samples { Recipe, layout, sample, spans_of }
+import ./samples { Recipe, layout, sample, set_of, spans_of }
 
 fn is_refused(blocks: Str, take operations: List<Operation>) -> Bool {
   Exercise.from_blocks(layout(blocks), operations) is none
 }
 
 fn tested(exercise: Exercise) -> List<Mistake> {
-  Mistake.all.filter(mistake => exercise.tests(mistake))
+  Mistake.all.filter(mistake => exercise.tests(mistake.alone()))
 }
 
 test "an exercise starts from a heap that the rules could have made" {
@@ -38,6 +39,22 @@ test "a mistake isn't tested if another gives the same answer" {
   expect tested(sample("u8 f40", [:free(1)])) == [:stale_tags]
   expect tested(sample("f8 u8 f32", [:free(9)]))
     == [:no_merge_next, :no_merge_previous, :no_merge, :stale_tags]
+}
+
+test "a combination isn't tested if a mistake, or another that's no larger, gives its answer" {
+  // The free has one free neighbor, and the malloc one block that it fits in.
+  exercise = sample("u8 f40", [:free(1), :malloc(9)])
+  expect not exercise.tests(set_of([:no_padding, :best_fit]))
+  expect not exercise.tests(set_of([:no_padding, :no_merge]))
+
+  // Adding best-fit gives the same answer, but that's a larger combination.
+  expect exercise.tests(set_of([:no_padding, :stale_tags]))
+}
+
+test "an exercise tests just what the model separates" (recipe: Recipe, made: MistakeSet) {
+  exercise = recipe.exercise()
+  expect exercise.tests(made)
+    == model.tests(spans_of(exercise.start.blocks()), exercise.operations, made.members())
 }
 
 test "every allocator agrees with the model" (recipe: Recipe, drawn: MistakeSet) {

@@ -42,7 +42,7 @@ fn invent(options: NewOptions) -> Exercise {
   claim if succeeds {
     every mistake: Mistake {
       if options.wanted.is_empty() or options.wanted.has(mistake) {
-        result.tests(mistake)
+        result.tests(mistake.alone())
           and every way in mistake.alone().ways() { search.is_smooth(result, mistake.alone(), way) }
       }
     }
@@ -54,7 +54,8 @@ fn invent(options: NewOptions) -> Exercise {
 
   wanted = if options.wanted.is_empty() { Mistake.all[..] } else { options.wanted[..] }
   seed = options.seed else Random.bytes(8).load_le64(0)
-  search.find_exercise(wanted, seed) else fail Refusal.search_gave_up
+  search.find_exercise(wanted.map(mistake => mistake.alone()), seed)
+    else fail Refusal.search_gave_up
 }
 
 fn look_up(code: Str) -> Exercise { codes.decode(code) else fail Refusal.bad_code }

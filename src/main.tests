@@ -30,14 +30,14 @@ test "new tests what was asked for, and its code gives the same sheet" with scen
   with_tool(() => {
     made = run_command("new --test best-fit -t no-split")
     exercise = look_up(code_on(made.stdout))
-    expect exercise.tests(:best_fit) and exercise.tests(:no_split)
+    expect exercise.tests(Mistake.best_fit.alone()) and exercise.tests(Mistake.no_split.alone())
     expect run_command("show {code_on(made.stdout)}") == made
   })
 }
 
 test "new tests every mistake unless some are named" {
   exercise = invent(NewOptions { wanted: [], seed: 5 })
-  expect Mistake.all.all(mistake => exercise.tests(mistake))
+  expect Mistake.all.all(mistake => exercise.tests(mistake.alone()))
 }
 
 test "each listed mistake can be asked for by that name" with scenarios {
@@ -46,7 +46,7 @@ test "each listed mistake can be asked for by that name" with scenarios {
     expect listing.lines().size == 10
     for index, line in listing.lines() {
       made = run_command("new --seed 1 --test {line.cut(' ').0}")
-      expect look_up(code_on(made.stdout)).tests(Mistake.all[index])
+      expect look_up(code_on(made.stdout)).tests(Mistake.all[index].alone())
     }
   })
 }

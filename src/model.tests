@@ -113,8 +113,8 @@ pub fn name(made: [Mistake]) -> Text {
   made.map(mistake => mistake.name.replace("_", "-")).join("+")
 }
 
-pub fn tests(spans: [Span], operations: [Operation], mistake: Mistake) -> Bool {
+pub fn tests(spans: [Span], operations: [Operation], made: [Mistake]) -> Bool {
   right = answer(spans, operations, [])
-  answers(spans, operations, [mistake])
-    .all(bytes => bytes != right and causes(spans, operations, bytes) == [[mistake]])
+  answers(spans, operations, made)
+    .all(bytes => bytes != right and causes(spans, operations, bytes) == [made])
 }

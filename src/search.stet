@@ -1,10 +1,10 @@
-// Searches for a short exercise that separates some mistakes. It draws random candidates, and
-// allows another operation only after many shorter ones have failed.
+// Searches for a short exercise that separates some mistakes or combinations. It draws random
+// candidates, and allows another operation only after many shorter ones have failed.
 import random { Rng }
 import ./allocator { Operation }
 import ./exercise { Exercise, can_do }
 import ./heap { Block, alignment, heap_size }
-import ./mistakes { Mistake, MistakeSet, Way, no_mistakes }
+import ./mistakes { MistakeSet, Way, no_mistakes }
 import ./rules
 import ./slips
 
@@ -77,14 +77,14 @@ fn runs_smoothly(exercise: Exercise, made: MistakeSet, way: Way = :in_turn) -> B
 }
 
 // Returns none if the search gives up. The same arguments always give the same result.
-pub fn find_exercise(wanted: [Mistake], seed: u64) -> Exercise? {
+pub fn find_exercise(wanted: [MistakeSet], seed: u64) -> Exercise? {
   claim if result is some(found) {
-    every mistake in wanted { found.tests(mistake) }
+    every made in wanted { found.tests(made) }
   }
 
   claim if result is some(found) {
-    is_smooth(found, no_mistakes, :in_turn) and every mistake in wanted {
-      every way in mistake.alone().ways() { is_smooth(found, mistake.alone(), way) }
+    is_smooth(found, no_mistakes, :in_turn) and every made in wanted {
+      every way in made.ways() { is_smooth(found, made, way) }
     }
   }
 
@@ -96,9 +96,8 @@ pub fn find_exercise(wanted: [Mistake], seed: u64) -> Exercise? {
     for _ in 0..tries_per_length {
       candidate = draw_exercise(edit rng, length)
       is_suitable = runs_smoothly(candidate, no_mistakes)
-        and wanted.all(mistake => {
-          mistake.alone().ways().all(way => runs_smoothly(candidate, mistake.alone(), way))
-            and candidate.tests(mistake)
+        and wanted.all(made => {
+          made.ways().all(way => runs_smoothly(candidate, made, way)) and candidate.tests(made)
         })
         and slips.has_safe_code(candidate)
       if is_suitable { return candidate }

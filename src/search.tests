@@ -1,8 +1,9 @@
+import ./mistakes { Mistake }
 import ./model
-import ./samples { sample, spans_of }
+import ./samples { sample, set_of, spans_of }
 
 fn found(wanted: [Mistake], seed: u64) -> Exercise {
-  find_exercise(wanted, seed) else panic("the search gave up")
+  find_exercise(wanted.map(mistake => mistake.alone()), seed) else panic("the search gave up")
 }
 
 // A malloc that finds no room is the only call that changes nothing.
@@ -18,13 +19,17 @@ fn expect_smooth(exercise: Exercise, made: [Mistake], way: Way) {
 }
 
 // Asks the model, and not the code that chose the exercise.
-fn expect_suits(exercise: Exercise, wanted: [Mistake]) {
+fn expect_suits_sets(exercise: Exercise, wanted: [MistakeSet]) {
   spans = spans_of(exercise.start.blocks())
   expect_smooth(exercise, [], :in_turn)
-  for mistake in wanted {
-    for way in Way.all { expect_smooth(exercise, [mistake], way) }
-    expect model.tests(spans, exercise.operations, mistake)
+  for made in wanted {
+    for way in Way.all { expect_smooth(exercise, made.members(), way) }
+    expect model.tests(spans, exercise.operations, made.members())
   }
+}
+
+fn expect_suits(exercise: Exercise, wanted: [Mistake]) {
+  expect_suits_sets(exercise, wanted.map(mistake => mistake.alone()))
 }
 
 test "three operations separate all of the mistakes" {
@@ -54,6 +59,16 @@ test "it separates any two mistakes, or one that's named twice" {
       expect_suits(found([first, second], u64(index)), [first, second])
     }
   }
+}
+
+test "it finds an exercise for a combination, alone or with others" {
+  set_time_limit(120s)
+  wanted: List<MistakeSet> = each(
+    [set_of([:no_padding, :stale_tags])],
+    [set_of([:pad_first, :best_fit, :no_split, :no_merge_next, :stale_tags])],
+    [set_of([:no_padding, :best_fit]), set_of([:no_split]), set_of([:no_tags, :no_merge])],
+  )
+  expect_suits_sets(find_exercise(wanted, 1) else panic("the search gave up"), wanted)
 }
 
 test "a seed repeats its exercise, and another gives a fresh one" {

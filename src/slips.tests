@@ -1,4 +1,4 @@
-import ./mistakes { Mistake }
+import ./mistakes { sets_of_size }
 import ./search
 
 fn exercise_of(code: Str) -> Exercise { codes.decode(code) else panic("not a code") }
@@ -22,7 +22,8 @@ test "the search passes over an exercise whose code could slip into another's" {
     each((43, "R216-16PB-6F3", "R216-16P3-F6B"), (98, "V016-1012-1N72-AZ", "V016-1012-1NZ7-2A"))
   expect exercise_of(typed) != exercise_of(code)
   expect not has_safe_code(exercise_of(code))
-  expect search.find_exercise(Mistake.all, u64(seed)) is some(found) and found != exercise_of(code)
+  expect search.find_exercise(sets_of_size(1), u64(seed)) is some(found)
+    and found != exercise_of(code)
 }
 
 expect has_safe_code(exercise_of("R450-34Q2-3GC"))

@@ -119,7 +119,7 @@ pub fn key(exercise: Exercise) -> Text {
     "MISTAKES TESTED",
   ]
   for mistake in Mistake.all {
-    if not exercise.tests(mistake) { continue }
+    if not exercise.tests(mistake.alone()) { continue }
     paragraphs.push("{mistake.label()}: {mistake.habit}")
     paragraphs.push(answer_rows(exercise, mistake.alone()))
     if exercise.answer(mistake.alone(), :in_one_go) != exercise.answer(mistake.alone()) {

@@ -106,7 +106,9 @@ fn expect_stale_tags_recognized(exercise: Exercise) {
   if bytes == exercise.answer(no_mistakes) { return }
   verdict = diagnosis.diagnose(exercise, bytes)
   expect verdict is :wrong(causes) and causes.has(Mistake.stale_tags.alone())
-  if exercise.tests(:stale_tags) { expect verdict == :wrong([Mistake.stale_tags.alone()]) }
+  if exercise.tests(Mistake.stale_tags.alone()) {
+    expect verdict == :wrong([Mistake.stale_tags.alone()])
+  }
 }
 
 test "following the solution, but clearing no tags, is recognized as stale-tags" (recipe: Recipe) {
@@ -120,7 +122,7 @@ test "the key gives each mistake that the model separates, with that mistake's a
   spans = spans_of(exercise.start.blocks())
   var expected = "ANSWER KEY {codes.encode(exercise)}\n\n{worked(exercise)}\n\nMISTAKES TESTED"
   for mistake in Mistake.all {
-    if not model.tests(spans, exercise.operations, mistake) { continue }
+    if not model.tests(spans, exercise.operations, [mistake]) { continue }
     grids = model.answers(spans, exercise.operations, [mistake])
       .map(answer => dump.changed_rows(answer, exercise.start.bytes))
     expected.add("\n\n{mistake.label()}: {mistake.habit}\n\n")
