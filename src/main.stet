@@ -3,12 +3,14 @@ must only panic explicitly
 
 import cli
 import io
+import system
 import ./codes
 import ./diagnosis
 import ./exercise { Exercise }
 import ./feedback
 import ./heap { Image }
-import ./mistakes { Mistake, no_mistakes }
+import ./mistakes { Mistake, MistakeSet, no_mistakes, sets_of_size }
+import ./names { BadName }
 import ./search
 import ./sheet
 import ./slips
@@ -24,8 +26,10 @@ type Command =
   | mistakes  // list the mistakes that can be tested and diagnosed
 
 data NewOptions {
-  wanted: List<Mistake>,  // a mistake to test; repeat it for more, or leave it out for all
-  seed: u64?,             // make the same exercise each time
+  // a mistake to test, or a combination such as no-padding+stale-tags; repeat it for more, or leave
+  // it out for all ten mistakes
+  wanted: List<Text>,
+  seed: u64?,  // make the same exercise each time
 }
 
 Command is cli.Cli
@@ -37,13 +41,15 @@ table Refusal    | message: LogLine {
   search_gave_up | "the search found no exercise; try another seed"
 }
 
-fn invent(options: NewOptions) -> Exercise {
-  // The exercise suits each mistake that was named, or all of them if none was.
+fn read_names(typed: [Text]) -> List<MistakeSet> { typed.map(name => names.parse(name)) }
+
+fn invent(named: [MistakeSet], chosen_seed: u64?) -> Exercise {
+  // The exercise suits each mistake or combination that was named, or every single mistake if none
+  // was.
   claim if succeeds {
-    every mistake: Mistake {
-      if options.wanted.is_empty() or options.wanted.has(mistake) {
-        result.tests(mistake.alone())
-          and every way in mistake.alone().ways() { search.is_smooth(result, mistake.alone(), way) }
+    every made: MistakeSet {
+      if named.has(made) or (named.is_empty() and made.size() == 1) {
+        result.tests(made) and every way in made.ways() { search.is_smooth(result, made, way) }
       }
     }
   }
@@ -52,10 +58,9 @@ fn invent(options: NewOptions) -> Exercise {
     search.is_smooth(result, no_mistakes, :in_turn) and slips.has_safe_code(result)
   }
 
-  wanted = if options.wanted.is_empty() { Mistake.all[..] } else { options.wanted[..] }
-  seed = options.seed else Random.bytes(8).load_le64(0)
-  search.find_exercise(wanted.map(mistake => mistake.alone()), seed)
-    else fail Refusal.search_gave_up
+  wanted = if named.is_empty() { sets_of_size(1) } else { named }
+  seed = chosen_seed else Random.bytes(8).load_le64(0)
+  search.find_exercise(wanted, seed) else fail Refusal.search_gave_up
 }
 
 fn look_up(code: Str) -> Exercise { codes.decode(code) else fail Refusal.bad_code }
@@ -81,7 +86,7 @@ fn mark(exercise: Exercise, bytes: Image) -> u8 {
 
 fn run(command: Command) -> u8 {
   match command {
-    :new(options) => Console.print(sheet.page(invent(options)))
+    :new(options) => Console.print(sheet.page(invent(read_names(options.wanted), options.seed)))
     :show(code) => Console.print(sheet.page(look_up(code)))
     :check(code, file) => {
       exercise = look_up(code)
@@ -101,6 +106,7 @@ fn main() -> u8 {
   run(command) catch failure {
     match failure {
       Refusal(refusal) => io.report(2, "heapquiz: {refusal.message}")
+      BadName(name) => io.report(2, "heapquiz: {system.unquoted_line(name.message())}")
       BadLine(line) => io.report(2, "heapquiz: line {line.number}: {line.problem.message}")
       io.Error(error) => io.report(2, "heapquiz: {error}")
     }

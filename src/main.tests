@@ -1,9 +1,9 @@
 // These tests run the real main on a simulated machine.
 import server/scenarios { CommandResult, run_command }
 import ./allocator { Operation }
-import ./mistakes { MistakeSet, Way }
+import ./mistakes { Way }
 import ./model { Span }
-import ./samples { Recipe }
+import ./samples { Recipe, set_of }
 
 const example = "R450-34Q2-3GC"
 const sheet_text: Str = embed "../test/expected/sheet.txt"
@@ -36,7 +36,7 @@ test "new tests what was asked for, and its code gives the same sheet" with scen
 }
 
 test "new tests every mistake unless some are named" {
-  exercise = invent(NewOptions { wanted: [], seed: 5 })
+  exercise = invent([], 5)
   expect Mistake.all.all(mistake => exercise.tests(mistake.alone()))
 }
 
@@ -55,6 +55,50 @@ test "a mistake that isn't known is refused, and no sheet is printed" with scena
   with_tool(() => {
     made = run_command("new -t no-merge -t worst-fit")
     expect made.exit_code == 2 and made.stdout == ""
+  })
+}
+
+test "new takes a combination in any order, and two mistakes stay separate" with scenarios {
+  with_tool(() => {
+    made = run_command("new --seed 1 -t stale-tags+no-padding")
+    expect look_up(code_on(made.stdout)).tests(set_of([:no_padding, :stale_tags]))
+    expect run_command("new --seed 1 -t no-padding+stale-tags") == made
+
+    separate = look_up(code_on(run_command("new --seed 1 -t no-merge -t stale-tags").stdout))
+    expect separate.tests(Mistake.no_merge.alone()) and separate.tests(Mistake.stale_tags.alone())
+  })
+}
+
+test "with no combination, a seed gives the sheet that it gave before there were any"
+    with scenarios {
+  (options, code) = each(
+    ("--seed 7", "S412-1163-QAED"),
+    ("--seed 7 -t no-padding", "R136-3101-8AT"),
+    ("--seed 7 -t no-padding -t stale-tags", "S121-5212-RCKK"),
+  )
+  with_tool(() => expect code_on(run_command("new {options}").stdout) == code)
+}
+
+test "a name that can't be tested is refused, with the reason" with scenarios {
+  (name, message) = each(
+    (
+      "no-merge+",
+      "--test has to be one of no-padding, pad-first, one-tag, no-tags, best-fit, no-split, "
+        + "no-merge-next, no-merge-previous, no-merge, stale-tags, or several of them joined by +",
+    ),
+    ("best-fit+best-fit", "best-fit is repeated in one name"),
+    (
+      "no-merge-next+no-merge-previous",
+      "no-merge-next and no-merge-previous can't be in one combination",
+    ),
+    (
+      "no-split+best-fit+no-padding",
+      "no-split always hides no-padding, so no exercise tests them together",
+    ),
+  )
+  with_tool(() => {
+    expect run_command("new -t no-split -t {name}")
+      == CommandResult { exit_code: 2, stderr: "heapquiz: {message}\n" }
   })
 }
 
