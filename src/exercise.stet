@@ -154,3 +154,8 @@ pub fn Exercise.tests(self, made: MistakeSet) -> Bool {
 
   true
 }
+
+// Returns the single mistakes that it tests, in list order.
+pub fn Exercise.tested_mistakes(self) -> List<MistakeSet> {
+  sets_of_size(1).filter(made => @tests(made))
+}

@@ -9,7 +9,7 @@ import ./diagnosis
 import ./exercise { Exercise }
 import ./feedback
 import ./heap { Image }
-import ./mistakes { Mistake, MistakeSet, no_mistakes, sets_of_size }
+import ./mistakes { Mistake, MistakeSet, in_list_order, no_mistakes, sets_of_size }
 import ./names { BadName }
 import ./search
 import ./sheet
@@ -22,7 +22,7 @@ type Command =
   | new(NewOptions)  // print a fresh exercise sheet
   | show(code: Text)  // print a sheet again
   | check(code: Text, file: cli.File?)  // mark the answer in FILE, or on standard input
-  | key(code: Text)  // print the worked solution, and each tested mistake's answer
+  | key(code: Text, KeyOptions)  // print the worked solution, and each tested mistake's answer
   | mistakes  // list the mistakes that can be tested and diagnosed
 
 data NewOptions {
@@ -32,14 +32,23 @@ data NewOptions {
   seed: u64?,  // make the same exercise each time
 }
 
+data KeyOptions {
+  // a mistake or a combination to list; repeat it for more, or leave it out for each single mistake
+  // that's tested
+  wanted: List<Text>,
+}
+
 Command is cli.Cli
 NewOptions is cli.Cli { wanted as "-t --test MISTAKE" }
+KeyOptions is cli.Cli { wanted as "-t --test MISTAKE" }
 
 table Refusal    | message: LogLine {
   bad_code       | "that isn't an exercise's code; compare it with the sheet"
   empty_answer   | "the answer is empty; give rows such as 0C: 88 __ 00"
   search_gave_up | "the search found no exercise; try another seed"
 }
+
+type NotTested { made: MistakeSet }
 
 fn read_names(typed: [Text]) -> List<MistakeSet> { typed.map(name => names.parse(name)) }
 
@@ -61,6 +70,24 @@ fn invent(named: [MistakeSet], chosen_seed: u64?) -> Exercise {
   wanted = if named.is_empty() { sets_of_size(1) } else { named }
   seed = chosen_seed else Random.bytes(8).load_le64(0)
   search.find_exercise(wanted, seed) else fail Refusal.search_gave_up
+}
+
+fn list_for_key(exercise: Exercise, named: [MistakeSet]) -> List<MistakeSet> {
+  claim fails == any made in named { not exercise.tests(made) }
+  claim if succeeds {
+    every made: MistakeSet {
+      result.has(made)
+        == (named.has(made) or (named.is_empty() and made.size() == 1 and exercise.tests(made)))
+    }
+  }
+
+  if named.is_empty() { return exercise.tested_mistakes() }
+  listed = in_list_order(named)
+  for made in listed {
+    if not exercise.tests(made) { fail NotTested { made } }
+  }
+
+  listed
 }
 
 fn look_up(code: Str) -> Exercise { codes.decode(code) else fail Refusal.bad_code }
@@ -92,7 +119,10 @@ fn run(command: Command) -> u8 {
       exercise = look_up(code)
       return mark(exercise, read_answer(file?.path(), exercise.start.bytes))
     }
-    :key(code) => Console.print(solution.key(look_up(code)))
+    :key(code, options) => {
+      exercise = look_up(code)
+      Console.print(solution.key(exercise, list_for_key(exercise, read_names(options.wanted))))
+    }
     :mistakes => for mistake in Mistake.all {
       Console.print("{mistake.label().pad_end(19)}{mistake.habit}")
     }
@@ -107,6 +137,10 @@ fn main() -> u8 {
     match failure {
       Refusal(refusal) => io.report(2, "heapquiz: {refusal.message}")
       BadName(name) => io.report(2, "heapquiz: {system.unquoted_line(name.message())}")
+      NotTested(untested) => io.report(
+        2,
+        "heapquiz: this exercise doesn't test {system.unquoted_line(untested.made.label())}",
+      )
       BadLine(line) => io.report(2, "heapquiz: line {line.number}: {line.problem.message}")
       io.Error(error) => io.report(2, "heapquiz: {error}")
     }

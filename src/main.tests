@@ -8,6 +8,7 @@ import ./samples { Recipe, set_of }
 const example = "R450-34Q2-3GC"
 const sheet_text: Str = embed "../test/expected/sheet.txt"
 const key_text: Str = embed "../test/expected/key.txt"
+const key_together_text: Str = embed "../test/expected/key-together.txt"
 const feedback_text: Str = embed "../test/expected/feedback.txt"
 
 fn with_tool(scene: fn()) { scenarios.run(main, autostart: false, scene) }
@@ -24,6 +25,29 @@ test "show prints the rules, the bytes, the calls and room for an answer" with s
 
 test "key prints the working, and the answer of each tested mistake" with scenarios {
   with_tool(() => expect run_command("key {example}") == CommandResult { stdout: key_text })
+}
+
+test "key lists only what was asked for, once each and in list order" with scenarios {
+  wanted = "-t stale-tags+no-padding -t no-padding+best-fit -t no-split -t best-fit+no-padding"
+  with_tool(() => {
+    expect run_command("key R252-16PB-2HM {wanted}") == CommandResult { stdout: key_together_text }
+  })
+}
+
+test "key refuses what the exercise doesn't test, and names the first in list order"
+    with scenarios {
+  (arguments, name) = each(
+    ("S412-1163-QAED -t no-split -t no-merge+best-fit", "best-fit+no-merge"),
+    (
+      "S412-1163-QAED -t no-merge+best-fit -t no-merge-previous+best-fit",
+      "best-fit+no-merge-previous",
+    ),
+    ("W45B-Q4E -t no-padding+best-fit -t no-split -t stale-tags", "no-split"),
+  )
+  with_tool(() => {
+    expect run_command("key {arguments}")
+      == CommandResult { exit_code: 2, stderr: "heapquiz: this exercise doesn't test {name}\n" }
+  })
 }
 
 test "new tests what was asked for, and its code gives the same sheet" with scenarios {
@@ -80,6 +104,7 @@ test "with no combination, a seed gives the sheet that it gave before there were
 }
 
 test "a name that can't be tested is refused, with the reason" with scenarios {
+  command = each("new", "key {example}")
   (name, message) = each(
     (
       "no-merge+",
@@ -97,7 +122,7 @@ test "a name that can't be tested is refused, with the reason" with scenarios {
     ),
   )
   with_tool(() => {
-    expect run_command("new -t no-split -t {name}")
+    expect run_command("{command} -t no-split -t {name}")
       == CommandResult { exit_code: 2, stderr: "heapquiz: {message}\n" }
   })
 }

@@ -4,7 +4,7 @@ import ./codes
 import ./dump { address, hex }
 import ./exercise { Exercise }
 import ./heap { Address, Block, BlockSize, Heap, alignment, tag_bytes }
-import ./mistakes { Mistake, MistakeSet, Way, no_mistakes }
+import ./mistakes { MistakeSet, Way, no_mistakes }
 import ./sheet
 
 pub fn block_list(heap: Heap) -> Text {
@@ -112,19 +112,25 @@ pub fn worked(exercise: Exercise) -> Text {
   paragraphs.join("\n\n")
 }
 
-pub fn key(exercise: Exercise) -> Text {
+fn heading(made: MistakeSet) -> Text {
+  [mistake] = made.members() else return "Together: {made.label()}"
+  "{mistake.label()}: {mistake.habit}"
+}
+
+pub fn key(exercise: Exercise, listed: [MistakeSet]) -> Text {
+  proved require every made in listed { exercise.tests(made) }
+
   var paragraphs: List<Text> = [
     "ANSWER KEY {codes.encode(exercise)}",
     worked(exercise),
     "MISTAKES TESTED",
   ]
-  for mistake in Mistake.all {
-    if not exercise.tests(mistake.alone()) { continue }
-    paragraphs.push("{mistake.label()}: {mistake.habit}")
-    paragraphs.push(answer_rows(exercise, mistake.alone()))
-    if exercise.answer(mistake.alone(), :in_one_go) != exercise.answer(mistake.alone()) {
+  for made in listed {
+    paragraphs.push(heading(made))
+    paragraphs.push(answer_rows(exercise, made))
+    if exercise.answer(made, :in_one_go) != exercise.answer(made) {
       paragraphs.push("Or, if three blocks are merged in one go:")
-      paragraphs.push(answer_rows(exercise, mistake.alone(), :in_one_go))
+      paragraphs.push(answer_rows(exercise, made, :in_one_go))
     }
   }
 

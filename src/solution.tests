@@ -1,8 +1,9 @@
 import ./diagnosis
 import ./heap { Image }
+import ./mistakes { Mistake }
 import ./model
 import ./narration
-import ./samples { Recipe, sample, spans_of }
+import ./samples { Recipe, sample, set_of, spans_of }
 
 test "the working ends at the answer" (recipe: Recipe, made: MistakeSet) {
   exercise = recipe.exercise()
@@ -28,8 +29,10 @@ test "it explains an exact fit, a malloc with no room, and a free with no merge"
       """
 }
 
+fn plain_key(exercise: Exercise) -> Text { key(exercise, exercise.tested_mistakes()) }
+
 test "the key claims only the mistakes that have an answer of their own" {
-  text = key(sample("u8 f40", [:free(1)]))
+  text = plain_key(sample("u8 f40", [:free(1)]))
   expect Mistake.all.filter(mistake => text.contains("\n{mistake.label()}:")) == [:stale_tags]
 }
 
@@ -38,7 +41,7 @@ test "the key has one grid for stale tags if both ways end with the same bytes" 
     sample("f12 u12 u24", [:free(13)]),
     sample("f8 u8 f32", [:free(9), :malloc(6)]),  // The malloc writes over the freed header.
   )
-  expect key(exercise)
+  expect plain_key(exercise)
     .ends_with("merged block\n\n{answer_rows(exercise, Mistake.stale_tags.alone())}")
 }
 
@@ -129,5 +132,21 @@ test "the key gives each mistake that the model separates, with that mistake's a
     expected.add(grids.join("\n\nOr, if three blocks are merged in one go:\n\n"))
   }
 
-  expect key(exercise) == expected
+  expect plain_key(exercise) == expected
+}
+
+test "the key gives a tested combination's answers under its name" (
+  recipe: Recipe,
+  made: MistakeSet,
+) {
+  exercise = recipe.exercise()
+  spans = spans_of(exercise.start.blocks())
+  [cause] = model.causes(spans, exercise.operations, exercise.answer(made)) else return
+  if cause.size < 2 or not model.tests(spans, exercise.operations, cause) { return }
+
+  grids = model.answers(spans, exercise.operations, cause)
+    .map(answer => dump.changed_rows(answer, exercise.start.bytes))
+    .join("\n\nOr, if three blocks are merged in one go:\n\n")
+  expect key(exercise, [set_of(cause)])
+    .ends_with("\n\nMISTAKES TESTED\n\nTogether: {model.name(cause)}\n\n{grids}")
 }
