@@ -32,7 +32,8 @@ fn draw_blocks(edit rng: Rng) -> List<Block> {
 
 fn draw_exercise(edit rng: Rng, length: Int) -> Exercise {
   blocks = draw_blocks(edit rng)
-  var live = blocks.filter(block => block.is_used), operations = List<Operation>()
+  var live = copy blocks, operations = List<Operation>()
+  live.retain(block => block.is_used)  // Unlike `filter`, this never has to grow the list.
   for _ in 0..length {
     if not live.is_empty() and rng.below(3) == 0 {
       operations.push(:free(live.swap_remove(rng.below(live.size)).pointer()))
