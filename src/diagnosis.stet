@@ -32,7 +32,9 @@ pub fn diagnose(exercise: Exercise, bytes: Image) -> Verdict {
   claim terminates
 
   if bytes == exercise.answer(no_mistakes) { return :right }
-  for size in 1..=max_mistakes {
+  for size in 1..max_mistakes + 1 {
+    invariant every fewer: MistakeSet { fewer.size() >= size or not exercise.gives(bytes, fewer) }
+
     causes = sets_of_size(size).filter(made => exercise.way_to(bytes, made) is not none)
     if not causes.is_empty() { return :wrong(causes) }
   }

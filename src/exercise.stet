@@ -111,6 +111,15 @@ pub fn Exercise.steps(self, made: MistakeSet, way: Way = :in_turn) -> List<Step>
   steps
 }
 
+// Only stale tags make the way of working matter, so `ways` leaves out no answer.
+pub proof fn Exercise.every_way_is_covered(self, made: MistakeSet, way: Way) {
+  claim @gives(@answer(made, way), made)
+
+  if not made.stale_tags {
+    rules.way_only_matters_to_stale_tags(@start.bytes, @operations, made, way)
+  }
+}
+
 // Whether one of the ways of making the mistakes ends with these bytes.
 pub spec fn Exercise.gives(self, bytes: Image, made: MistakeSet) -> Bool {
   any way in made.ways() { @answer(made, way) == bytes }
@@ -133,6 +142,27 @@ pub fn Exercise.way_to(self, bytes: Image, made: MistakeSet) -> Way? {
   none
 }
 
+// Returns whether the bytes are wrong, and nothing else gives them with as few mistakes as `made`.
+fn Exercise.is_own(self, bytes: Image, made: MistakeSet) -> Bool {
+  claim result
+    == (bytes != @answer(no_mistakes) and every other: MistakeSet {
+      other == made or other.size() > made.size() or not @gives(bytes, other)
+    })
+
+  if bytes == @answer(no_mistakes) { return false }
+  for size in 1..made.size() + 1 {
+    invariant every other: MistakeSet {
+      other == made or other.size() >= size or not @gives(bytes, other)
+    }
+
+    if sets_of_size(size).any(other => other != made and @way_to(bytes, other) is not none) {
+      return false
+    }
+  }
+
+  true
+}
+
 // Returns whether each answer of this mistake or combination is its own, which neither the right
 // allocator nor any other with as few mistakes gives.
 pub fn Exercise.tests(self, made: MistakeSet) -> Bool {
@@ -142,17 +172,7 @@ pub fn Exercise.tests(self, made: MistakeSet) -> Bool {
     }
   }
 
-  for way in made.ways() {
-    answer = @answer(made, way)
-    if answer == @answer(no_mistakes) { return false }
-    for size in 1..=made.size() {
-      if sets_of_size(size).any(other => other != made and @way_to(answer, other) is not none) {
-        return false
-      }
-    }
-  }
-
-  true
+  made.ways().all(way => @is_own(@answer(made, way), made))
 }
 
 // Returns the single mistakes that it tests, in list order.

@@ -57,7 +57,13 @@ fn explain(exercise: Exercise, made: MistakeSet, bytes: Image) -> Text {
   claim never panics
 
   way = exercise.way_to(bytes, made) else panic("the diagnosed mistakes give these bytes")
-  var paragraphs = made.members().map(mistake => explain_mistake(exercise, made, way, mistake))
+  var paragraphs = List<Paragraph>()
+  for mistake in made.members() {
+    // The others can't give these bytes without it, since they'd be a simpler explanation.
+    proof exercise.every_way_is_covered(made.without(mistake), way)
+    paragraphs.push(explain_mistake(exercise, made, way, mistake))
+  }
+
   paragraphs.sort_by(paragraph => paragraph.step_index)  // Ties stay in the name's order.
   text = paragraphs.map(paragraph => paragraph.text).join("\n\n")
   if made.is_combination() { "Together: {made.label()}\n\n{text}" } else { text }

@@ -52,6 +52,7 @@ pub fn MistakeSet.plus(self, mistake: Mistake) -> MistakeSet {
 
 pub fn MistakeSet.without(self, mistake: Mistake) -> MistakeSet {
   claim every other: Mistake { result.has(other) == (@has(other) and other != mistake) }
+  claim if @has(mistake) { result.size() == @size() - 1 }
 
   MistakeSet {
     sizing: if @sizing == mistake { none } else { @sizing },

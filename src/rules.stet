@@ -145,6 +145,20 @@ pub spec fn after_calls(
   after_call(after_calls(bytes, operations[..operations.size - 1], made, way), last, made, way)
 }
 
+pub proof fn way_only_matters_to_stale_tags(
+  bytes: Image,
+  operations: [Operation],
+  made: MistakeSet,
+  way: Way,
+) {
+  require not made.stale_tags
+  claim after_calls(bytes, operations, made, way) == after_calls(bytes, operations, made, :in_turn)
+
+  if operations.size > 0 {
+    way_only_matters_to_stale_tags(bytes, operations[..operations.size - 1], made, way)
+  }
+}
+
 // Whether the call is a malloc that no free block is large enough for.
 pub spec fn lacks_room(bytes: Image, operation: Operation, made: MistakeSet) -> Bool {
   operation is :malloc(request)
