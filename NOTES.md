@@ -1,7 +1,7 @@
 # Notes
 
 ## Open questions
-- Should `key -t` refuse a combination under which a malloc finds no room, or the heap ends up unchanged? For now it doesn't. It goes by the answers alone, as `key` does for a single mistake, and only `new` asks for more.
+- Should a whole sheet be marked when the code at its top isn't the one that `check` was given? The ticket says that the feedback is that for the rows alone, but that would mark them against another exercise, which rule 6 forbids. So it's refused.
 
 ## Rules that must always hold
 1. An exercise has exactly one right answer, and I can work it out from my sheet alone.
@@ -11,12 +11,14 @@
 5. A new exercise tests every mistake and combination that I asked for.
 6. My answer is marked against the exercise on my sheet, as I wrote it. A code with one character wrong, added or left out is refused, with no exception for older codes. A line that can't be read is refused too, and not guessed at.
 7. The worked solution's sentences lead me to the right answer, and a diagnosis cites the rule on my sheet that the mistake breaks.
+8. If I fill in my sheet's grid and check the whole file by the command at its foot, I get the same feedback as for typing those rows.
+9. Taking whole sheets doesn't change the feedback on any answer that was accepted before.
 
 ## Other rules
 - A combination is two or more different mistakes, with at most one of the four about a block's size, and at most one of the three `no-merge` ones. Its name is its mistakes joined by `+`, in the order of `heapquiz mistakes`. Lists go by fewest mistakes, then by the first mistake in that order, then the second, and so on.
 - `-t` takes a combination's mistakes in any order, and `-t a -t b` means two separate mistakes. A name with an unknown or empty part is refused. So is one that repeats a mistake, has two that can't be in a combination, or has both `no-merge` and `stale-tags` or both `no-split` and `no-padding`, where the first always hides the second. Those refusals name the mistakes in the first fault that's found. Every refusal exits with 2, and prints nothing on standard output.
 - Any combination that's accepted gets a sheet when it's asked for alone. Combinations that weren't asked for have no effect on the search.
-- With `-t`, the key lists only what was asked for, once each and in list order. If the exercise doesn't test one of them, it refuses and names the first such. Without `-t` it lists no combinations.
+- With `-t`, the key lists only what was asked for, once each and in list order. If the exercise doesn't test one of them, it refuses and names the first such. Without `-t` it lists no combinations. It goes by the answers alone, even if a malloc finds no room or the heap ends up unchanged.
 - A sheet doesn't say which mistakes it tests, since that would be a hint. The key does, and may list more than were asked for. Under `stale-tags`, or a combination with it, it shows the answer in turn, and then the one in one go if that differs.
 - The sheets are practice, so anyone with a code may run `key`, and any answer that can be read gets the solution.
 - An exercise only frees blocks that are in use at its start, each at most once.
@@ -33,3 +35,5 @@
 - In an answer, an address or a byte is exactly two hex digits, in either case, with or without 0x. Blank lines, the sheet's column headings and anything after # are skipped. Any of Unicode's line breaks ends a line, including CR alone.
 - A gap of more than two spaces or one tab before a byte might stand for bytes that don't change. So its line is refused, unless it gives whole rows of 16.
 - An answer with no rows, or that covers an address twice or runs past the heap, is refused without showing the solution.
+- An answer is a whole sheet if its first line, apart from blank lines and comments, begins with `HEAP EXERCISE`. Its rows are all those below the first line that begins `Which bytes end up different?`, even below the closing line. Nothing above them is part of the answer, and nor is a line that begins `To have it marked`. Without the `Which bytes` line, it's refused. A line's number counts from the top of the file.
+- The first word after `HEAP EXERCISE` is the sheet's code. The sheet is refused if that's another exercise's, or isn't a code. If there's no word, the rows are marked by the code that `check` was given, like rows alone. The rest of the sheet's text isn't compared with the exercise.
