@@ -21,7 +21,7 @@ import ./submission { BadLine, Submission }
 type Command =
   | new(NewOptions)  // print a fresh exercise sheet
   | show(code: Text)  // print a sheet again
-  | check(code: Text, file: cli.File?)  // mark the answer in FILE, or on standard input
+  | check(code: Text, file: cli.File?)  // mark the rows or the sheet in FILE, or on standard input
   | key(code: Text, KeyOptions)  // print the worked solution, and each tested mistake's answer
   | mistakes  // list the mistakes that can be tested and diagnosed
 
@@ -45,6 +45,7 @@ KeyOptions is cli.Cli { wanted as "-t --test MISTAKE" }
 table Refusal    | message: LogLine {
   bad_code       | "that isn't an exercise's code; compare it with the sheet"
   empty_answer   | "the answer is empty; give rows such as 0C: 88 __ 00"
+  no_question    | "the sheet has no \"Which bytes end up different?\" line; put it above the rows"
   search_gave_up | "the search found no exercise; try another seed"
 }
 
@@ -99,6 +100,7 @@ fn read_answer(file: Path?, start: Image) -> Image {
 
   var answer = Submission(start)
   io.reader_or_stdin(file).each_line(line => answer.add_lines(line))
+  if answer.lacks_question() { fail Refusal.no_question }
   answer.bytes() else fail Refusal.empty_answer
 }
 

@@ -1,6 +1,7 @@
 // These tests run the real main on a simulated machine.
 import server/scenarios { CommandResult, run_command }
 import ./allocator { Operation }
+import ./dump
 import ./mistakes { Way }
 import ./model { Span }
 import ./samples { Recipe, set_of }
@@ -403,4 +404,84 @@ test "a student who has only the sheet is passed, or told of their own mistake" 
       expect Mistake.all.filter(mistake => wrong.stdout.contains("\n{mistake.label()}:")) == [made]
     }
   })
+}
+
+const right_rows = """
+  00:  88 __ __ __  __ __ __ 88  88 __ __ 00  00 __ __ 88
+  10:  0C __ __ __  __ __ __ 00  00 __ __ 0C  __ __ __ __
+  20:  __ __ __ __  __ __ __ __  __ __ __ __  __ __ __ __
+  """
+
+// Types over the sheet's last grid, below its column headings.
+fn fill_in(page: Str, rows: Str) -> Text {
+  page.replace(dump.blank_rows().lines()[1..].join("\n"), rows)
+}
+
+// Checks that a whole sheet, in a file or on standard input, gets the feedback for its rows alone.
+fn expect_marked_as(code: Str, page: Str, rows: Str, exit_code: Int, verdict: Str) {
+  alone = run_command("check {code}", input: rows)
+  expect alone.exit_code == exit_code and alone.stdout.contains(verdict)
+  expect run_command("check {code}", input: page) == alone
+
+  scenarios.write_file("sheet.txt", "\u{FEFF}{page}")
+  expect run_command("check {code} sheet.txt") == alone
+}
+
+test "a whole sheet with the right rows is passed" with scenarios {
+  with_tool(() => {
+    expect_marked_as(example, fill_in(sheet_text, right_rows), right_rows, 0, "Right!")
+  })
+}
+
+test "a sheet that comes back untouched is marked wrong" with scenarios {
+  with_tool(() => expect_marked_as(example, sheet_text, dump.blank_rows(), 1, "No diagnosis"))
+}
+
+test "a whole sheet is diagnosed, with a name on top, notes, and CR LF" with scenarios {
+  rows = """
+    00:  88 __ __ __  __ __ __ 88  __ __ __ __  __ __ __ __
+    10:  __ __ __ __  85 __ __ __  85 13 __ __  __ __ __ 00
+    20:  00 __ __ 00  00 __ __ __  __ __ __ 13  __ __ __ __
+    """
+  with_tool(() => {
+    filled = fill_in(run_command("show S254-1213-2WXB").stdout, rows)
+    noted = filled.replace("malloc(4)", "malloc(4)   # needs 6\n# so it splits")
+    page = "# My name goes here\n\n{noted}".replace("\n", " \r\n")
+    expect_marked_as("s25412132wxb", page, rows, 1, "\nno-padding: ")
+  })
+}
+
+test "short lines may replace a sheet's grid, and its closing line may be missing" with scenarios {
+  rows = "00: 86\n05: 86\n06: 8D\n0B: 06\n0C: 0C\n0F: 04\n12: 8D\n13: 05\n17: 05\n"
+  with_tool(() => {
+    above_grid = run_command("show S412-1163-QAED").stdout.cut_text(dump.blank_rows()).0
+    page = above_grid.lines().map(line => "{line.trim()}\n").join("") + rows
+    expect_marked_as("S412-1163-QAED", page, rows, 1, "Together: no-padding+stale-tags")
+  })
+}
+
+test "a whole sheet that can't be read isn't marked" with scenarios {
+  no_question = "the sheet has no \"Which bytes end up different?\" line; put it above the rows"
+  (page, message) = each(
+    (
+      "# My name goes here\n{fill_in(sheet_text, right_rows.replace("10:  0C", "10:  C"))}",
+      "line 42: a byte is two hex digits, or __ if it doesn't change",
+    ),
+    ("{sheet_text.cut_text("Which bytes").0}", no_question),
+    (fill_in(sheet_text, right_rows).replace("Which bytes", "# Which bytes"), no_question),
+    (fill_in(sheet_text, ""), "the answer is empty; give rows such as 0C: 88 __ 00"),
+  )
+  with_tool(() => {
+    expect run_command("check {example}", input: page)
+      == CommandResult { exit_code: 2, stderr: "heapquiz: {message}\n" }
+  })
+}
+
+test "any sheet that's filled in gives the bytes that were typed" (recipe: Recipe, bytes: Image) {
+  exercise = recipe.exercise()
+  grid = dump.changed_rows(bytes, exercise.start.bytes)
+
+  var answer = Submission(exercise.start.bytes)
+  answer.add_lines(sheet.page(exercise).replace(dump.blank_rows(), grid))
+  expect answer.bytes() == bytes
 }

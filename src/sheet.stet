@@ -5,6 +5,12 @@ import ./dump
 import ./exercise { Exercise }
 import ./heap { alignment, heap_size }
 
+// How three of the lines begin. A sheet that's handed back is read by these, so a change to one
+// would spoil the sheets that were handed out.
+pub const title = "HEAP EXERCISE"
+pub const question = "Which bytes end up different?"
+pub const closing = "To have it marked"
+
 // These have to settle every byte of the answer, and to say just what allocator.stet does.
 fn rules() -> Text {
   """
@@ -40,7 +46,7 @@ pub fn page(exercise: Exercise) -> Text {
   code = codes.encode(exercise)
   calls = exercise.operations.map(operation => "    {call_text(operation)}").join("\n")
   """
-    HEAP EXERCISE {code}
+    {title} {code}
 
     Bytes and addresses are in hex. Sizes, and the n in malloc(n), are in decimal.
 
@@ -54,10 +60,10 @@ pub fn page(exercise: Exercise) -> Text {
 
     {calls}
 
-    Which bytes end up different? Fill in their new values, and leave the rest.
+    {question} Fill in their new values, and leave the rest.
 
     {dump.blank_rows()}
 
-    To have it marked, type those rows into: heapquiz check {code}
+    {closing}, type those rows into: heapquiz check {code}
     """
 }

@@ -1,7 +1,9 @@
 // Reads a student's answer. Each line is an address, a colon, and the bytes from there on, so an
-// answer can be the sheet's rows, a whole dump, or just the changes.
+// answer can be the sheet's rows, a whole dump, or just the changes. They may come alone, or in the
+// sheet itself.
 import ./dump
 import ./heap { Image, heap_size }
+import ./sheet
 
 // Besides LF, an editor may end a line with any of these, and a comment has to stop there.
 const other_line_breaks: [Str] = ["\r\n", "\r", "\u{B}", "\u{C}", "\u{85}", "\u{2028}", "\u{2029}"]
@@ -17,10 +19,18 @@ pub table Problem | message: LogLine {
 
 pub data BadLine { number: Int, problem: Problem }
 
+// How far the reading has got.
+type Section =
+  | top         // There have only been blank lines and comments.
+  | bare_rows   // The answer isn't a whole sheet.
+  | sheet_text  // It's a whole sheet, whose question is still to come.
+  | sheet_rows
+
 pub type Submission {
   image: Image,
   is_covered: [Bool; heap_size] = [false; heap_size],
   line_count: Int = 0,
+  section: Section = :top,
 }
 
 // Any byte that the answer doesn't give keeps its value in `start`.
@@ -37,7 +47,10 @@ fn may_skip_bytes(cells: [u8]) -> Bool {
   cells.words().count() % dump.row_size != 0 and cells.replace("\t", "  ").contains("   ")
 }
 
+fn without_spacing(text: [u8]) -> List<u8> { text.replace(" ", "").replace("\t", "") }
+
 fn Submission.add_row(edit self, row: [u8]) {
+  if without_spacing(row) == without_spacing(dump.ruler) { return }
   (address, some(cells)) = row.cut(':') else fail Problem.no_address
   start = parse_byte(address.trim()) else fail Problem.no_address
   if cells.is_empty() { fail Problem.no_bytes }
@@ -53,13 +66,24 @@ fn Submission.add_row(edit self, row: [u8]) {
   }
 }
 
-fn without_spacing(text: [u8]) -> List<u8> { text.replace(" ", "").replace("\t", "") }
+// Takes a line that isn't blank, without its comment or the spaces around it.
+fn Submission.add_content(edit self, content: [u8]) {
+  if @section is :top {
+    @section = if content.starts_with(sheet.title) { :sheet_text } else { :bare_rows }
+  }
+
+  match @section {
+    :sheet_text => if content.starts_with(sheet.question) { @section = :sheet_rows }
+    :sheet_rows if content.starts_with(sheet.closing) => {}
+    else => @add_row(content)
+  }
+}
 
 fn Submission.add_line(edit self, line: [u8]) {
   @line_count += 1
-  row = line.cut('#').0.trim()
-  if row.is_empty() or without_spacing(row) == without_spacing(dump.ruler) { return }
-  @add_row(row) catch problem { fail BadLine { number: @line_count, problem } }
+  content = line.cut('#').0.trim()
+  if content.is_empty() { return }
+  @add_content(content) catch problem { fail BadLine { number: @line_count, problem } }
 }
 
 // Adds whole lines, given without the last one's line break.
@@ -68,6 +92,8 @@ pub fn Submission.add_lines(edit self, text: [u8]) {
   for line_break in other_line_breaks { lines = lines.replace(line_break, "\n") }
   for line in lines.split('\n') { @add_line(line) }
 }
+
+pub fn Submission.lacks_question(self) -> Bool { @section is :sheet_text }
 
 // Returns none if no row was given, since an empty file isn't a claim that nothing changes.
 pub fn Submission.bytes(self) -> Image? {

@@ -129,3 +129,48 @@ test "each line counts, whichever of Unicode's line breaks ends it" (bytes: Imag
   expect parse(text) == bytes
   expect parse("{text}{ending}88") fails BadLine { number: 5, problem: :no_address }
 }
+
+const blank_sheet: Str = embed "../test/expected/sheet.txt"
+
+// Replaces the last grid, which is lines 39 to 42 of the 44.
+fn sheet_with(grid: Str) -> Text { blank_sheet.replace(dump.blank_rows(), grid) }
+
+test "a whole sheet gives just the rows below its question" (bytes: Image) {
+  expect parse(sheet_with(dump.changed_rows(bytes, sevens))) == bytes
+}
+
+test "a whole sheet can have comments, blank lines and spaces anywhere, and any line break" (
+  bytes: Image,
+) {
+  line_break = each("\n", "\r\n", "\r", "\u{B}", "\u{C}", "\u{85}", "\u{2028}", "\u{2029}")
+  between = each(" \t\n\n\t ", " # 00: 88\n# Which bytes end up different?\n")
+  page = "\n{sheet_with(dump.rows(bytes))}".replace("\n", between).replace("\n", line_break)
+  expect parse(page) == bytes
+  expect parse("{page}88") fails BadLine { number: 91, problem: :no_address }
+}
+
+test "a sheet's rows go on below its closing line" {
+  expect parse("{sheet_with("00: 88")}17: 08") == parse("00: 88\n17: 08")
+  expect parse("{blank_sheet}17: 08") fails BadLine { number: 45, problem: :given_twice }
+}
+
+test "a second sheet in the file is refused" {
+  expect parse(blank_sheet.repeat(2)) fails BadLine { number: 45, problem: :no_address }
+}
+
+test "a sheet's text is refused in an answer that doesn't begin with its title" {
+  first = each("00: 88", dump.ruler)
+  second = each("HEAP EXERCISE R450-34Q2-3GC", "Which bytes end up different?", "To have it marked")
+  expect parse("{first}\n{second}\n17: 08") fails BadLine { number: 2, problem: :no_address }
+  expect parse("{each("Ada", "heap exercise")}\n{blank_sheet}") fails BadLine { number: 1, .. }
+}
+
+test "a line that can't be read in a sheet has the same problem as it has alone" {
+  line = each("04 88", "04:", "04: 8 C", "04: 84   84", "30: 00", "00: 84", "Thanks!")
+  _ = parse("00: 88\n{line}") catch alone {
+    expect parse(sheet_with("00: 88\n{line}")) fails BadLine { number: 40, problem: alone.problem }
+    return
+  }
+
+  panic("the line was read")
+}
