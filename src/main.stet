@@ -93,12 +93,12 @@ fn list_for_key(exercise: Exercise, named: [MistakeSet]) -> List<MistakeSet> {
 
 fn look_up(code: Str) -> Exercise { codes.decode(code) else fail Refusal.bad_code }
 
-fn read_answer(file: Path?, start: Image) -> Image {
+fn read_answer(file: Path?, exercise: Exercise) -> Image {
   if file is none and Terminal.is_terminal(:input) {
     io.print_error("Type your rows, and then press Ctrl-D on a line of its own.")
   }
 
-  var answer = Submission(start)
+  var answer = Submission(exercise)
   io.reader_or_stdin(file).each_line(line => answer.add_lines(line))
   if answer.lacks_question() { fail Refusal.no_question }
   answer.bytes() else fail Refusal.empty_answer
@@ -119,7 +119,7 @@ fn run(command: Command) -> u8 {
     :show(code) => Console.print(sheet.page(look_up(code)))
     :check(code, file) => {
       exercise = look_up(code)
-      return mark(exercise, read_answer(file?.path(), exercise.start.bytes))
+      return mark(exercise, read_answer(file?.path(), exercise))
     }
     :key(code, options) => {
       exercise = look_up(code)

@@ -385,7 +385,7 @@ test "any sheet gives all that its answer depends on, and its own code" (
   page = sheet.page(exercise)
   expect look_up(code_on(page)) == exercise and page.ends_with("check {code_on(page)}")
 
-  var answer = Submission(exercise.start.bytes)
+  var answer = Submission(exercise)
   answer.add_lines(answer_from(page, made.members()))
   expect answer.bytes() == exercise.answer(made)
 }
@@ -481,7 +481,27 @@ test "any sheet that's filled in gives the bytes that were typed" (recipe: Recip
   exercise = recipe.exercise()
   grid = dump.changed_rows(bytes, exercise.start.bytes)
 
-  var answer = Submission(exercise.start.bytes)
+  var answer = Submission(exercise)
   answer.add_lines(sheet.page(exercise).replace(dump.blank_rows(), grid))
   expect answer.bytes() == bytes
+}
+
+test "a sheet isn't marked by another exercise's code, even if its rows are right for that one"
+    with scenarios {
+  with_tool(() => {
+    page = fill_in(run_command("show S412-1163-QAED").stdout, right_rows)
+    expect run_command("check {example}", input: page) == CommandResult {
+      exit_code: 2,
+      stderr: "heapquiz: line 1: this sheet's code isn't the one that check was given; compare them\n",
+    }
+  })
+}
+
+test "no sheet is read as the answer to another exercise" (printed: Recipe, other: Recipe) {
+  if printed.exercise() == other.exercise() { return }
+  var answer = Submission(other.exercise())
+  expect answer.add_lines(sheet.page(printed.exercise())) fails BadLine {
+    number: 1,
+    problem: :other_sheet,
+  }
 }

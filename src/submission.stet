@@ -1,7 +1,9 @@
 // Reads a student's answer. Each line is an address, a colon, and the bytes from there on, so an
 // answer can be the sheet's rows, a whole dump, or just the changes. They may come alone, or in the
 // sheet itself.
+import ./codes
 import ./dump
+import ./exercise { Exercise }
 import ./heap { Image, heap_size }
 import ./sheet
 
@@ -15,6 +17,7 @@ pub table Problem | message: LogLine {
   wide_gap        | "this has a wide gap; close it, or put __ for each byte in it"
   past_end        | "this goes past the end of the heap"
   given_twice     | "this covers an address that an earlier line did"
+  other_sheet     | "this sheet's code isn't the one that check was given; compare them"
 }
 
 pub data BadLine { number: Int, problem: Problem }
@@ -27,14 +30,17 @@ type Section =
   | sheet_rows
 
 pub type Submission {
+  exercise: Exercise,
   image: Image,
   is_covered: [Bool; heap_size] = [false; heap_size],
   line_count: Int = 0,
   section: Section = :top,
 }
 
-// Any byte that the answer doesn't give keeps its value in `start`.
-pub fn Submission.new(start: Image) -> Submission { Submission { image: start } }
+// Any byte that the answer doesn't give keeps its value at the exercise's start.
+pub fn Submission.new(exercise: Exercise) -> Submission {
+  Submission { exercise, image: exercise.start.bytes }
+}
 
 fn parse_byte(word: [u8]) -> u8? {
   digits = word.strip_prefix("0x") else word.strip_prefix("0X") else word
@@ -66,6 +72,12 @@ fn Submission.add_row(edit self, row: [u8]) {
   }
 }
 
+// A sheet is only marked against its own exercise. If its code was deleted, it's like rows alone.
+fn Submission.check_title(self, after_title: [u8]) {
+  code = after_title.words().first() else return
+  if codes.decode(code.utf8_lossy()) != @exercise { fail Problem.other_sheet }
+}
+
 // Takes a line that isn't blank, without its comment or the spaces around it.
 fn Submission.add_content(edit self, content: [u8]) {
   if @section is :top {
@@ -73,7 +85,8 @@ fn Submission.add_content(edit self, content: [u8]) {
   }
 
   match @section {
-    :sheet_text => if content.starts_with(sheet.question) { @section = :sheet_rows }
+    :sheet_text if content.starts_with(sheet.question) => @section = :sheet_rows
+    :sheet_text => if content.strip_prefix(sheet.title) is some(rest) { @check_title(rest) }
     :sheet_rows if content.starts_with(sheet.closing) => {}
     else => @add_row(content)
   }

@@ -1,7 +1,8 @@
 const sevens: Image = [7; heap_size]
 
 fn parse(text: Str) -> Image? {
-  var submission = Submission(sevens)
+  exercise = codes.decode("R450-34Q2-3GC") else panic("it's the code in sheet.txt")
+  var submission = Submission { exercise, image: sevens }
   for line in text.lines() { submission.add_lines(line) }
   submission.bytes()
 }
@@ -173,4 +174,23 @@ test "a line that can't be read in a sheet has the same problem as it has alone"
   }
 
   panic("the line was read")
+}
+
+fn sheet_titled(rest: Str) -> Text {
+  blank_sheet.replace("EXERCISE R450-34Q2-3GC", "EXERCISE{rest}")
+}
+
+test "a sheet's code can be spelled in any way, have words after it, or be deleted" {
+  rest = each(" r45o34q23gc", "\tR450-34Q2-3GC Ada", "", " # Ada")
+  expect parse(sheet_titled(rest)) == sevens
+}
+
+test "a sheet is refused if its code is another exercise's, or isn't one" {
+  code = each("S412-1163-QAED", "R450-34Q2-3G", "R450-34Q2-3GC0", "6343-063X-D0", "é")
+  page = sheet_titled(" {code}")
+  expect parse("# Ada\n{page}") fails BadLine { number: 2, problem: :other_sheet }
+  expect parse("HEAP EXERCISE R450-34Q2-3GC\n{page}") fails BadLine {
+    number: 2,
+    problem: :other_sheet,
+  }
 }
