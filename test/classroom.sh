@@ -6,6 +6,9 @@ set -eu
 # Prints the rows that follow a heading in the key.
 rows_after() { grep -A 5 "^$1" key | tail -n 4; }
 
+# Prints the sheet, with the rows on standard input in place of its last grid.
+fill_in() { sed '/^Which bytes/q' sheet; cat; tail -n 2 sheet; }
+
 # Marks standard input, and checks the exit code and one line of what comes back.
 expect_mark() {
   status=0
@@ -26,6 +29,13 @@ for seed in 0 1 2 3 4 5 6 7 8 18446744073709551615; do
     rows_after "$mistake:" | expect_mark 1 "$mistake:"
   done
   if grep -q '^Or, if' key; then rows_after 'Or, if' | expect_mark 1 'stale-tags:'; fi
+
+  # The command at a sheet's foot gives the same feedback for the whole file as for its rows.
+  rows_after 'no-padding:' | expect_mark 1 'no-padding:'
+  mv feedback for_rows
+  code=$(sed -n 's/^To have it marked.*: heapquiz check //p' sheet)
+  rows_after 'no-padding:' | fill_in | expect_mark 1 'no-padding:'
+  cmp feedback for_rows
 done
 
 # With no seed, the exercises vary.
@@ -34,4 +44,6 @@ for _ in 1 2 3 4 5 6; do "$PROGRAM" new >> sheets; done
 
 # A very long answer is read to its end, and a large file of the wrong kind is refused.
 { yes '# thinking' | head -n 2000000; rows_after 'So these bytes'; } | expect_mark 0 'Right!'
+{ head -n 1 sheet; yes 'thinking' | head -n 2000000; rows_after 'So these bytes' | fill_in; } \
+  | expect_mark 0 'Right!'
 head -c 20000000 /dev/zero | expect_mark 2 'heapquiz: line 1: expected two hex digits'
