@@ -48,6 +48,21 @@ diagnosed, and the key shows both. An answer that mixes the two ways isn't diagn
 `check` exits with 0 for a right answer, 1 for a wrong one, and 2 if it can't read the code or the
 answer. Any command exits with 101 if it can't write its output.
 
+## Handing in a whole sheet
+
+A student can type over the `__` in the sheet's last grid, and send the file back as it is:
+
+    heapquiz show R450-34Q2-3GC > ada.txt    # Ada fills this in
+    heapquiz check R450-34Q2-3GC ada.txt     # the command at its foot, and the file
+
+An answer is a whole sheet if it begins with `HEAP EXERCISE`. Blank lines and `#` comments can go
+anywhere, so a name can go on top as `# Ada`. The answer is the rows below `Which bytes end up
+different?`, and the feedback is that for those rows alone. Short lines such as `17: 08` may replace
+the grid, and the closing line may be missing. A sheet that comes back untouched is marked wrong.
+
+A sheet is refused if it has no `Which bytes` line or no rows below it, or if the code at its top
+isn't the one that `check` was given. A line's number in a refusal counts from the top of the file.
+
 ## Mistakes made together
 
 A combination is two or more mistakes, joined by `+` in any order. It has at most one of the four
@@ -122,4 +137,6 @@ Only tested:
 - That a code gives back its exercise, and is refused if two characters are swapped that are less
   than 68 apart. A new code has at most 19.
 - That a sheet gives all that its answer depends on.
+- That a whole sheet gets the feedback for its rows alone, and is refused under another exercise's
+  code.
 - Reading answers and the command line, the exit codes, and the rest of the text that's printed.
