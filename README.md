@@ -81,62 +81,68 @@ them with `-t`, and refuses if the sheet doesn't test one. Every refusal exits w
 
 ## What's proved, and what's tested
 
-Proved for every exercise, of the right allocator, all ten mistaken ones and every combination, in
-each way of working:
-- Each call ends, and doesn't panic.
+The proofs are about what heapquiz works out, between reading its input and printing. **That it
+reads codes, answers, whole sheets and the command line correctly is only tested, and so is all the
+text that it prints.** The proofs also assume that memory doesn't run out.
+
+In the proofs, "the rules" are [src/rules.stet](src/rules.stet), which restates the sheet's rules
+and the mistakes. That it means the same as their English isn't proved. Where `stale-tags` gives two
+answers, everything below covers both.
+
+Proved of the right allocator, all ten mistaken ones and every combination, on every exercise:
+- Each malloc or free ends without a crash, and leaves exactly the bytes that the rules give.
 - After it, blocks still fill the heap, each with the same tag at both ends. Every block that was
   in use, and wasn't the one freed, is still in its place and in use.
-- The bytes after each call are exactly those that [src/rules.stet](src/rules.stet) gives. That file
-  restates the sheet's rules and the mistakes. Nothing but reading ties it to their English.
 
-Proved about marking, from the decoded exercise and the bytes that were read, up to the verdict:
-- There's always a verdict, and it's "right" exactly when the bytes are the rules' answer.
-- The verdict on wrong bytes holds every single mistake that reproduces them in one of its ways, and
-  no other. It holds a combination exactly when that reproduces them and nothing with fewer mistakes
-  does. Each mistake in the verdict has a step at which it matters, for the feedback to show.
-- A mistake or a combination counts as tested exactly when each of its answers differs from the
-  right one, and from each answer of every other that has no more mistakes. Each is then diagnosed
-  as that one alone.
+Proved about marking:
+- An answer is marked right exactly when its bytes are the ones that the rules give.
+- A wrong answer's diagnosis has every single mistake that gives its bytes, and no other. It has a
+  combination exactly when that gives the bytes and nothing with fewer mistakes does.
+- Each mistake in a diagnosis makes a difference at some step. That the feedback shows the first
+  such step is only tested.
 
-Proved about `key -t`, once the code and the names are read: it refuses exactly when the exercise
-doesn't test one of them, and otherwise picks just those to list.
+Proved about what an exercise tests:
+- A mistake or a combination counts as tested exactly when it gives a wrong answer that no other
+  gives, leaving aside combinations with more mistakes.
+- A student who makes just that mistake or combination is diagnosed with it alone.
+- `key -t` refuses exactly when the exercise doesn't test something that you named. Otherwise it
+  picks just what you named to list.
 
-Proved about a code's digits, though not about turning them into characters or an exercise:
-- The digits that are printed pass the check. They fail it if one is wrong, added or left out, or
-  if two neighbors are swapped.
-- Digits that don't start with one of R to Z never pass. So the first sheets' codes, which are
-  withdrawn, are refused, and none of those small slips turns one into a code that passes.
+Proved about a code, taken as the list of numbers that its characters stand for:
+- A code that's printed passes the check for miscopying. It fails if one character is wrong, added
+  or left out, or if two neighbors are swapped.
+- A code that doesn't start with one of R to Z never passes. The earliest version's codes don't
+  start that way, so they're refused, even with one of those slips.
 
-No index, sum or range check in the program can fail, apart from the count of an answer's lines,
-which has 64 bits. One deliberate panic isn't ruled out: if the search drew an invalid exercise.
-All the proofs assume that memory doesn't run out.
+It's also proved that no index, sum or range check in heapquiz's own code can fail, apart from the
+64-bit count of an answer's lines. That leaves out Stet's libraries, and one deliberate crash, which
+would happen if `new` drew an invalid exercise.
 
-Checked on every call of `new`, and it's proved that the search ends and can't skip these checks:
-- The exercise tests each mistake and combination that was asked for. Reading their names is only
-  tested.
-- Every malloc finds room and the heap ends up changed, by the rules and under each of those, in
-  each of its ways.
-- The code doesn't become another exercise's if a character is moved, two groups are swapped, or a
-  stretch is left out, typed twice or typed backward. That the check tries all of those is only
-  tested. **This promise about larger slips covers only the codes that `new` prints.** Other codes
-  are accepted without it, such as one that an earlier version printed for a first sheet.
+`new` checks each exercise before it prints one. It's proved that its search ends, and can't skip
+these checks:
+- The exercise tests each mistake and combination that you asked for.
+- Every malloc finds room and the heap ends up changed, by the rules and under each of those.
+- Its code passes a trial of larger slips. It mustn't become another exercise's if a character is
+  moved, two groups are swapped, or a stretch is left out, typed twice or typed backward. That the
+  trial catches all of those is only tested. **This covers only the codes that `new` prints now.**
+  Other codes are accepted without it.
 
 Only tested:
-- That the search finds an exercise. It's random, so a shorter one might exist. Each of the 115
-  combinations that `-t` accepts is tried alone, with one seed. Even the rarest is suited by about
-  30 of the exercises that a search may draw, so a seed that finds none is very unlikely.
-- The order of lists and of a diagnosis's paragraphs, and that the two hidden mistakes never change
-  a byte.
+- That `new` finds an exercise. Its search is random, so a shorter one might exist. Each of the 115
+  combinations that `-t` accepts is tested alone, with one seed. A full search draws about 30
+  exercises that suit even the rarest, so it's very unlikely to give up on one alone. It may well
+  give up if you ask for several combinations at once.
+- The order of lists and of a diagnosis's paragraphs.
+- That `no-merge` always hides `stale-tags`, and `no-split` always hides `no-padding`.
 - That the allocators, and so rules.stet, agree with a separate model: the right one for every
-  operation on all 75,025 possible heaps, and the mistaken ones on generated exercises.
+  operation on all 75,025 possible starting heaps, and the mistaken ones on generated exercises.
 - The worked solution, the key and the feedback, against that model on generated exercises. Writing
   the bytes that the solution's sentences name gives the answer, and skipping those that clear tags
   is diagnosed as `stale-tags`.
-- That each mistake's advice cites the rule that the mistake breaks, and shares a key phrase with
-  it or a paraphrase that the test lists.
-- That a code gives back its exercise, and is refused if two characters are swapped that are less
-  than 68 apart. A new code has at most 19.
+- That each mistake's advice cites the rule that it breaks, and says what that rule says.
+- That a code gives back its exercise, and is refused if any two characters are swapped. That holds
+  for codes of up to 68 characters, and a new one has at most 19.
 - That a sheet gives all that its answer depends on.
-- That a whole sheet gets the feedback for its rows alone, and is refused under another exercise's
-  code.
-- Reading answers and the command line, the exit codes, and the rest of the text that's printed.
+- That a whole sheet gets the feedback for its rows alone, and is refused if the code at its top is
+  another exercise's.
+- The exit codes 0, 1 and 2. Exiting with 101 isn't tested.
