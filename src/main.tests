@@ -505,3 +505,59 @@ test "no sheet is read as the answer to another exercise" (printed: Recipe, othe
     problem: :other_sheet,
   }
 }
+
+fn expect_refused(page: Str, message: Str) {
+  expect run_command("check {example}", input: page)
+    == CommandResult { exit_code: 2, stderr: "heapquiz: {message}\n" }
+}
+
+const setup_advice = "answers go below the question, and notes after #"
+
+test "a sheet isn't marked if its heap or calls were changed, or are another exercise's"
+    with scenarios {
+  filled = fill_in(sheet_text, right_rows)
+  other = fill_in(sheet.page(look_up("S412-1163-QAED")), right_rows)
+  (page, line_number) = each(
+    (filled.replace("free(0x0D)", "free(0x01)"), 33),
+    (
+      sheet_text
+        .replace(
+          "0C 00 00 00  00 00 00 00  00 00 00 0C  8C",
+          "88 00 00 00  00 00 00 88  88 00 00 00  00",
+        )
+        .replace("00 00 00 00  00 00 00 8C  04 00 00 04", "0C 00 00 00  00 00 00 00  00 00 00 0C"),
+      27,
+    ),
+    (sheet_text.replace("Which bytes", "{right_rows}\n\nWhich bytes"), 37),
+    (other.replace(" S412-1163-QAED", ""), 27),
+  )
+  problem = "this differs from the exercise's starting heap and calls"
+  with_tool(() => expect_refused(page, "line {line_number}: {problem}; {setup_advice}"))
+}
+
+test "a sheet with part of its heap or calls left out is told what's missing" with scenarios {
+  (deleted, line_number, name) = each(
+    (27, 27, "the starting heap's row 00"),
+    (28, 28, "the starting heap's row 10"),
+    (29, 32, "the starting heap's row 20"),
+    (33, 33, "free(0x0D)"),
+    (35, 36, "malloc(4)"),
+  )
+  var lines = fill_in(sheet_text, right_rows).lines().map(line => "{line}")
+  lines.remove(deleted - 1)
+  message = "line {line_number}: {name} is missing above this; {setup_advice}"
+  with_tool(() => expect_refused(lines.join("\n"), message))
+}
+
+test "a sheet is still marked with no code on top, other spacing, notes and a shorter question"
+    with scenarios {
+  page = fill_in(sheet_text, right_rows.replace("0C  __ __ __ __", "0C"))
+    .replace("EXERCISE {example}", "EXERCISE")
+    .replace(
+      "    10:  00 00 00 00  00 00 00 8C  04 00 00 04  ",
+      "10: 00 00 00 00 00 00 00 8C 04 00 00 04 ",
+    )
+    .replace("    malloc(3)", "malloc(3)   # 3 + 2, padded to 8\n# 00: 88")
+    .replace(" Fill in their new values, and leave the rest.", "")
+  with_tool(() => expect_marked_as(example, page, right_rows, 0, "Right!"))
+}
