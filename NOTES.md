@@ -1,7 +1,7 @@
 # Notes
 
 ## Open questions
-- Should a whole sheet be marked when the code at its top isn't the one that `check` was given? The ticket says that the feedback is that for the rows alone, but that would mark them against another exercise, which rule 6 forbids. So it's refused.
+- Should a heap or calls be compared when their lines don't begin like a row or a call, as in `> 00: 88` or `1. free(0x01)`? Rule 10 suggests so, but the ticket says that other wording isn't compared. So if all of the rows, or all of the calls, are written that way, they count as left out.
 
 ## Rules that must always hold
 1. An exercise has exactly one right answer, and I can work it out from my sheet alone.
@@ -12,7 +12,8 @@
 6. My answer is marked against the exercise on my sheet, as I wrote it. A code with one character wrong, added or left out is refused, with no exception for older codes. A line that can't be read is refused too, and not guessed at.
 7. The worked solution's sentences lead me to the right answer, and a diagnosis cites the rule on my sheet that the mistake breaks.
 8. If I fill in my sheet's grid and check the whole file by the command at its foot, I get the same feedback as for typing those rows.
-9. Taking whole sheets doesn't change the feedback on any answer that was accepted before.
+9. An answer that was accepted before keeps its feedback, unless it's refused for the heap or calls above its question.
+10. A sheet that shows a heap or calls other than my code's is never marked.
 
 ## Other rules
 - A combination is two or more different mistakes, with at most one of the four about a block's size, and at most one of the three `no-merge` ones. Its name is its mistakes joined by `+`, in the order of `heapquiz mistakes`. Lists go by fewest mistakes, then by the first mistake in that order, then the second, and so on.
@@ -36,4 +37,5 @@
 - A gap of more than two spaces or one tab before a byte might stand for bytes that don't change. So its line is refused, unless it gives whole rows of 16.
 - An answer with no rows, or that covers an address twice or runs past the heap, is refused without showing the solution.
 - An answer is a whole sheet if its first line, apart from blank lines and comments, begins with `HEAP EXERCISE`. Its rows are all those below the first line that begins `Which bytes end up different?`, even below the closing line. Nothing above them is part of the answer, and nor is a line that begins `To have it marked`. Without the `Which bytes` line, it's refused. A line's number counts from the top of the file.
-- The first word after `HEAP EXERCISE` is the sheet's code. The sheet is refused if that's another exercise's, or isn't a code. If there's no word, the rows are marked by the code that `check` was given, like rows alone. The rest of the sheet's text isn't compared with the exercise.
+- The first word after `HEAP EXERCISE` is the sheet's code. The sheet is refused if that's another exercise's, or isn't a code. If there's no word, the code that `check` was given stands in for it.
+- Above the question, a line begins like a row if it starts with an address and a colon, and like a call if it starts with `malloc(` or `free(` in either case. Any of Unicode's spaces counts as spacing there. Those lines have to be spelled as they were printed, so `0c` for `0C` is a change. A refusal for one that's missing names it, and gives the number of the next such line, or of the question. A sheet with no question is refused for that instead.

@@ -63,6 +63,11 @@ the grid, and the closing line may be missing. A sheet that comes back untouched
 A sheet is refused if it has no `Which bytes` line or no rows below it, or if the code at its top
 isn't the one that `check` was given. A line's number in a refusal counts from the top of the file.
 
+Above the question, the lines that begin like a row or a call have to be that code's starting heap
+and calls, in order, apart from spacing and comments. The heap or the calls may be left out whole,
+but not in part. Otherwise the sheet is refused, with the first line that's changed or extra, or
+with what's missing. The other wording above the question isn't compared.
+
 ## Mistakes made together
 
 A combination is two or more mistakes, joined by `+` in any order. It has at most one of the four
@@ -144,5 +149,5 @@ Only tested:
   for codes of up to 68 characters, and a new one has at most 19.
 - That a sheet gives all that its answer depends on.
 - That a whole sheet gets the feedback for its rows alone, and is refused if the code at its top is
-  another exercise's.
+  another exercise's, or if its heap or calls were edited.
 - The exit codes 0, 1 and 2. Exiting with 101 isn't tested.

@@ -15,7 +15,7 @@ import ./search
 import ./sheet
 import ./slips
 import ./solution
-import ./submission { BadLine, Submission }
+import ./submission { BadLine, BadSetup, Submission }
 
 // Makes pencil-and-paper allocator exercises, and diagnoses wrong answers.
 type Command =
@@ -144,6 +144,8 @@ fn main() -> u8 {
         "heapquiz: this exercise doesn't test {system.unquoted_line(untested.made.label())}",
       )
       BadLine(line) => io.report(2, "heapquiz: line {line.number}: {line.problem.message}")
+      BadSetup(line) =>
+        io.report(2, "heapquiz: line {line.number}: {system.unquoted_line(line.message())}")
       io.Error(error) => io.report(2, "heapquiz: {error}")
     }
   }

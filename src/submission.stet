@@ -5,6 +5,7 @@ import ./codes
 import ./dump
 import ./exercise { Exercise }
 import ./heap { Image, heap_size }
+import ./setup
 import ./sheet
 
 // Besides LF, an editor may end a line with any of these, and a comment has to stop there.
@@ -22,6 +23,22 @@ pub table Problem | message: LogLine {
 
 pub data BadLine { number: Int, problem: Problem }
 
+// The heap and calls above a sheet's question go wrong at this line, or lack one just above it.
+pub data BadSetup { number: Int, missing: Text? }
+
+pub fn BadSetup.message(self) -> Text {
+  fault = match @missing {
+    some(line) if line.has(':') => "the starting heap's row {line.cut(':').0} is missing above this"
+    some(call) => "{call} is missing above this"
+    none => "this differs from the exercise's starting heap and calls"
+  }
+
+  "{fault}; answers go below the question, and notes after #"
+}
+
+// A line above the question that begins like a row or a call. Its text has no spacing.
+data SetupLine { number: Int, text: Text }
+
 // How far the reading has got.
 type Section =
   | top         // There have only been blank lines and comments.
@@ -35,6 +52,7 @@ pub type Submission {
   is_covered: [Bool; heap_size] = [false; heap_size],
   line_count: Int = 0,
   section: Section = :top,
+  setup_lines: List<SetupLine> = [],
 }
 
 // Any byte that the answer doesn't give keeps its value at the exercise's start.
@@ -72,10 +90,44 @@ fn Submission.add_row(edit self, row: [u8]) {
   }
 }
 
-// A sheet is only marked against its own exercise. If its code was deleted, it's like rows alone.
+// A sheet is only marked against its own exercise. Its code may have been deleted.
 fn Submission.check_title(self, after_title: [u8]) {
   code = after_title.words().first() else return
   if codes.decode(code.utf8_lossy()) != @exercise { fail Problem.other_sheet }
+}
+
+// Takes out every kind of space, since mail may turn a sheet's into no-break ones.
+fn squeeze(line: [u8]) -> Text {
+  var text = ""
+  for character in line.utf8_lossy().chars {
+    if not character.is_space() { text.push_char(character) }
+  }
+
+  text
+}
+
+fn begins_like_row_or_call(text: Str) -> Bool {
+  if text.cut(':') is (address, some(_)) and parse_byte(address) is not none { return true }
+  text.cut('(') is (name, some(_)) and name.lower_ascii() is "malloc" | "free"
+}
+
+fn Submission.add_sheet_text(edit self, content: [u8]) {
+  if content.strip_prefix(sheet.title) is some(rest) { @check_title(rest) }
+
+  // One line too many is enough to refuse the sheet, so a huge file needn't be kept.
+  if @setup_lines.size > heap_size / dump.row_size + @exercise.operations.size { return }
+  text = squeeze(content)
+  if begins_like_row_or_call(text) { @setup_lines.push(SetupLine { number: @line_count, text }) }
+}
+
+// This waits for the question, so that a sheet without one is told that, and not that its answer's
+// rows are extra.
+fn Submission.check_setup(self) {
+  rows = dump.rows(@exercise.start.bytes).lines()[1..].map(row => squeeze(row))
+  calls = @exercise.operations.map(sheet.call_text)
+  difference = setup.compare(@setup_lines.map(line => line.text), rows, calls) else return
+  number = @setup_lines.get(difference.at)?.number else @line_count
+  fail BadSetup { number, missing: difference.missing }
 }
 
 // Takes a line that isn't blank, without its comment or the spaces around it.
@@ -85,8 +137,11 @@ fn Submission.add_content(edit self, content: [u8]) {
   }
 
   match @section {
-    :sheet_text if content.starts_with(sheet.question) => @section = :sheet_rows
-    :sheet_text => if content.strip_prefix(sheet.title) is some(rest) { @check_title(rest) }
+    :sheet_text if content.starts_with(sheet.question) => {
+      @check_setup()
+      @section = :sheet_rows
+    }
+    :sheet_text => @add_sheet_text(content)
     :sheet_rows if content.starts_with(sheet.closing) => {}
     else => @add_row(content)
   }
@@ -96,7 +151,7 @@ fn Submission.add_line(edit self, line: [u8]) {
   @line_count += 1
   content = line.cut('#').0.trim()
   if content.is_empty() { return }
-  @add_content(content) catch problem { fail BadLine { number: @line_count, problem } }
+  @add_content(content) catch Problem(problem) { fail BadLine { number: @line_count, problem } }
 }
 
 // Adds whole lines, given without the last one's line break.

@@ -168,7 +168,7 @@ test "a sheet's text is refused in an answer that doesn't begin with its title" 
 
 test "a line that can't be read in a sheet has the same problem as it has alone" {
   line = each("04 88", "04:", "04: 8 C", "04: 84   84", "30: 00", "00: 84", "Thanks!")
-  _ = parse("00: 88\n{line}") catch alone {
+  _ = parse("00: 88\n{line}") catch BadLine(alone) {
     expect parse(sheet_with("00: 88\n{line}")) fails BadLine { number: 40, problem: alone.problem }
     return
   }
