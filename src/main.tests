@@ -641,3 +641,15 @@ test "a sheet is marked exactly if it shows all or none of its code's heap, and 
     }
   })
 }
+
+test "a row at the end of the question or the closing line is refused, and so is another code"
+    with scenarios {
+  (printed, typed, line_number) = each(
+    ("leave the rest.", "leave the rest. 2F: 00", 37),
+    ("check {example}", "check {example} 2F: 00", 44),
+    ("check {example}", "check S412-1163-QAED", 44),
+  )
+  page = fill_in(sheet_text, right_rows).replace(printed, typed)
+  problem = "this isn't as it was printed for this code; rows go on lines of their own"
+  with_tool(() => expect_refused(page, "line {line_number}: {problem}"))
+}
