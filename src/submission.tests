@@ -1,3 +1,5 @@
+import ./samples { Recipe }
+
 const sevens: Image = [7; heap_size]
 
 fn parse(text: Str) -> Image? {
@@ -192,5 +194,31 @@ test "a sheet is refused if its code is another exercise's, or isn't one" {
   expect parse("HEAP EXERCISE R450-34Q2-3GC\n{page}") fails BadLine {
     number: 2,
     problem: :other_sheet,
+  }
+}
+
+test "the question and the closing line may be cut short, but nothing typed on them is dropped" (
+  recipe: Recipe,
+  other: Recipe,
+  cut: u8,
+  row: (RowStart, u8),
+) {
+  page = sheet.page(recipe.exercise())
+  beginning = each("Which bytes end up different?", "To have it marked")
+  index = page.lines().find_where(line => line.starts_with(beginning)) else panic("it's printed")
+  rest = page.lines()[index][beginning.size..]
+  kept = rest.size - Int(cut) % (rest.size + 1)
+  typed = each("", "{row.0.hex(2)}: {row.1.hex(2)}", codes.encode(other.exercise()), "Ada")
+  ending = rest[..kept] + " " + typed + each("", rest[kept..])
+
+  gap = each(" ", "", " \t", "\u{A0}")
+  line = "{beginning}{ending.replace(" ", gap)} # 2F: 00"
+  var submission = Submission(recipe.exercise())
+  filled = page.replace("{beginning}{rest}", line)
+  if rest.replace(" ", "").starts_with(ending.replace(" ", "")) {
+    submission.add_lines(filled)
+    expect submission.bytes() == recipe.exercise().start.bytes
+  } else {
+    expect submission.add_lines(filled) fails BadLine { number: index + 1, .. }
   }
 }
