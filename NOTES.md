@@ -12,7 +12,7 @@
 6. My answer is marked against the exercise on my sheet, as I wrote it. A code with one character wrong, added or left out is refused, with no exception for older codes. A line that can't be read is refused too, and not guessed at.
 7. The worked solution's sentences lead me to the right answer, and a diagnosis cites the rule on my sheet that the mistake breaks.
 8. If I fill in my sheet's grid and check the whole file by the command at its foot, I get the same feedback as for typing those rows.
-9. An answer that was accepted before keeps its feedback, unless it's refused for the heap or calls above its question.
+9. An answer that was accepted before keeps its feedback, unless it's refused for the heap or calls above its question, or for what's on its question or closing line.
 10. A sheet that shows a heap or calls other than my code's is never marked.
 
 ## Other rules
@@ -39,3 +39,4 @@
 - An answer is a whole sheet if its first line, apart from blank lines and comments, begins with `HEAP EXERCISE`. Its rows are all those below the first line that begins `Which bytes end up different?`, even below the closing line. Nothing above them is part of the answer, and nor is a line that begins `To have it marked`. Without the `Which bytes` line, it's refused. A line's number counts from the top of the file.
 - The first word after `HEAP EXERCISE` is the sheet's code. The sheet is refused if that's another exercise's, or isn't a code. If there's no word, the code that `check` was given stands in for it.
 - Above the question, a line begins like a row if it starts with an address and a colon, and like a call if it starts with `malloc(` or `free(` in either case. Any of Unicode's spaces counts as spacing there. Those lines have to be spelled as they were printed, so `0c` for `0C` is a change. A refusal for one that's missing names it, and gives the number of the next such line, or of the question. A sheet with no question is refused for that instead.
+- The question and the closing line may only lose their ends, and not words in the middle. The code in the closing line has to be spelled as it was printed. A closing line that's above the question counts as other wording.

@@ -68,6 +68,9 @@ and calls, in order, apart from spacing and comments. The heap or the calls may 
 but not in part. Otherwise the sheet is refused, with the first line that's changed or extra, or
 with what's missing. The other wording above the question isn't compared.
 
+The question may be cut short after its `?`, and the closing line after `To have it marked`. Apart
+from spacing and comments, anything else on either is refused, such as a row or another code.
+
 ## Mistakes made together
 
 A combination is two or more mistakes, joined by `+` in any order. It has at most one of the four
@@ -149,5 +152,6 @@ Only tested:
   for codes of up to 68 characters, and a new one has at most 19.
 - That a sheet gives all that its answer depends on.
 - That a whole sheet gets the feedback for its rows alone, and is refused if the code at its top is
-  another exercise's, or if its heap or calls were edited.
+  another exercise's, if its heap or calls were edited, or if something was typed on its question or
+  closing line.
 - The exit codes 0, 1 and 2. Exiting with 101 isn't tested.

@@ -11,6 +11,10 @@ pub const title = "HEAP EXERCISE"
 pub const question = "Which bytes end up different?"
 pub const closing = "To have it marked"
 
+// A sheet that's handed back is compared with these two lines, so the same goes for them.
+pub const question_line = "{question} Fill in their new values, and leave the rest."
+pub fn closing_line(code: Str) -> Text { "{closing}, type those rows into: heapquiz check {code}" }
+
 // These have to settle every byte of the answer, and to say just what allocator.stet does.
 fn rules() -> Text {
   """
@@ -60,10 +64,10 @@ pub fn page(exercise: Exercise) -> Text {
 
     {calls}
 
-    {question} Fill in their new values, and leave the rest.
+    {question_line}
 
     {dump.blank_rows()}
 
-    {closing}, type those rows into: heapquiz check {code}
+    {closing_line(code)}
     """
 }

@@ -19,6 +19,7 @@ pub table Problem | message: LogLine {
   past_end        | "this goes past the end of the heap"
   given_twice     | "this covers an address that an earlier line did"
   other_sheet     | "this sheet's code isn't the one that check was given; compare them"
+  not_printed     | "this isn't as it was printed for this code; rows go on lines of their own"
 }
 
 pub data BadLine { number: Int, problem: Problem }
@@ -130,6 +131,11 @@ fn Submission.check_setup(self) {
   fail BadSetup { number, missing: difference.missing }
 }
 
+// The line may be cut short, but anything else on it could be part of the answer.
+fn check_printed(content: [u8], printed: Str) {
+  if not squeeze(printed).starts_with(squeeze(content)) { fail Problem.not_printed }
+}
+
 // Takes a line that isn't blank, without its comment or the spaces around it.
 fn Submission.add_content(edit self, content: [u8]) {
   if @section is :top {
@@ -139,10 +145,13 @@ fn Submission.add_content(edit self, content: [u8]) {
   match @section {
     :sheet_text if content.starts_with(sheet.question) => {
       @check_setup()
+      check_printed(content, sheet.question_line)
       @section = :sheet_rows
     }
     :sheet_text => @add_sheet_text(content)
-    :sheet_rows if content.starts_with(sheet.closing) => {}
+    :sheet_rows if content.starts_with(sheet.closing) => {
+      check_printed(content, sheet.closing_line(codes.encode(@exercise)))
+    }
     else => @add_row(content)
   }
 }
