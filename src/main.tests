@@ -653,3 +653,17 @@ test "a row at the end of the question or the closing line is refused, and so is
   problem = "this isn't as it was printed for this code; rows go on lines of their own"
   with_tool(() => expect_refused(page, "line {line_number}: {problem}"))
 }
+
+test "a wide gap is refused in a line of 16 cells that starts in the middle of a row"
+    with scenarios {
+  answer = "00: 88\n07: 88 88 __ __ 00 00 __ __ 88 0C                   00 00 __ __ 0C __\n"
+  message = "line 2: this has a wide gap; close it, or put __ for each byte in it"
+  with_tool(() => expect_refused(answer, message))
+}
+
+test "a row with one __ deleted is refused, alone or in a sheet" with scenarios {
+  rows = right_rows.replace("00:  88 __", "00:  88 ")
+  (answer, line_number) = each((rows, 1), (fill_in(sheet_text, rows), 40))
+  problem = "this is one cell short of a row; give all 16, and check that no __ was lost"
+  with_tool(() => expect_refused(answer, "line {line_number}: {problem}"))
+}
