@@ -1,3 +1,4 @@
+import ./heap { Address }
 import ./samples { Recipe }
 
 const sevens: Image = [7; heap_size]
@@ -221,4 +222,36 @@ test "the question and the closing line may be cut short, but nothing typed on t
   } else {
     expect submission.add_lines(filled) fails BadLine { number: index + 1, .. }
   }
+}
+
+test "a line of any length at any address is read in place, unless its bytes may have shifted" {
+  gap = each(" ", "  ", "\t", "   ", "\t\t", " \t")
+  is_wide = not (gap is " " | "  " | "\t")
+  for start in 0..48 {
+    var expected = sevens, cells = List<Text>()
+    for last in start..48 {
+      expected[last] = u8(128 + last)
+      cells.push(expected[last].hex(2))
+      middle = cells.size / 2
+      line =
+        "{start.hex(2)}:" + ([""] + cells[..middle]).join(" ") + gap + cells[middle..].join(" ")
+
+      gives_whole_rows = start is 0x00 | 0x10 | 0x20 and last is 0x0F | 0x1F | 0x2F
+      lacks_one_cell = (start, last) is (0x00, 0x0E) | (0x10, 0x1E) | (0x20, 0x2E)
+      if lacks_one_cell or (is_wide and not gives_whole_rows) {
+        expect parse(line) fails BadLine { number: 1, .. }
+      } else {
+        expect parse(line) == expected
+      }
+    }
+  }
+}
+
+test "any grid that loses one cell is refused, alone or in a sheet" (bytes: Image, lost: Address) {
+  var lines = dump.changed_rows(bytes, sevens).lines().map(line => "{line}")
+  index = 1 + lost / 16
+  column = 9 + lost % 16 * 3 + lost % 16 / 4
+  lines[index] = lines[index][..column - each(0, 1)] + lines[index][column + 2..]
+  expect parse(lines.join("\n")) fails BadLine { number: 1 + index, .. }
+  expect parse(sheet_with(lines.join("\n"))) fails BadLine { number: 39 + index, .. }
 }
