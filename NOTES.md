@@ -12,7 +12,7 @@
 6. My answer is marked against the exercise on my sheet, as I wrote it. A code with one character wrong, added or left out is refused, with no exception for older codes. A line that can't be read is refused too, and not guessed at.
 7. The worked solution's sentences lead me to the right answer, and a diagnosis cites the rule on my sheet that the mistake breaks.
 8. If I fill in my sheet's grid and check the whole file by the command at its foot, I get the same feedback as for typing those rows.
-9. An answer that was accepted before keeps its feedback, unless it's refused for the heap or calls above its question, or for what's on its question or closing line.
+9. An answer that was accepted before keeps its feedback, unless it's refused for the heap or calls above its question, for what's on its question or closing line, for a wide gap, or for a row that's one cell short.
 10. A sheet that shows a heap or calls other than my code's is never marked.
 
 ## Other rules
@@ -34,7 +34,7 @@
 - A code that starts with one of R to Z keeps its meaning in later versions, though a seed may not. Any other is refused like any bad code, even one that's copied correctly from the first sheets. Codes ignore case and dashes, and read O as 0, and I or L as 1.
 - A code with two characters swapped is refused, unless they're a multiple of 68 apart. A larger slip is a character that's moved, two groups that are swapped, or a stretch that's left out, typed twice or typed backward. The search passes over an exercise if one of those would turn its code into another's, so they're only sure to be refused in a code that `new` prints. Of other miscopyings, such as two wrong characters, fewer than 1 in 1,000 get through.
 - In an answer, an address or a byte is exactly two hex digits, in either case, with or without 0x. Blank lines, the sheet's column headings and anything after # are skipped. Any of Unicode's line breaks ends a line, including CR alone.
-- A gap of more than two spaces or one tab before a byte might stand for bytes that don't change. So its line is refused, unless it gives whole rows of 16.
+- A gap of more than two spaces or one tab before a byte might stand for bytes that don't change. So its line is refused, unless it starts at 00, 10 or 20 and gives whole rows of 16. A line that's one cell short of a row is refused as that, even if it has a wide gap too.
 - An answer with no rows, or that covers an address twice or runs past the heap, is refused without showing the solution.
 - An answer is a whole sheet if its first line, apart from blank lines and comments, begins with `HEAP EXERCISE`. Its rows are all those below the first line that begins `Which bytes end up different?`, even below the closing line. Nothing above them is part of the answer, and nor is a line that begins `To have it marked`. Without the `Which bytes` line, it's refused. A line's number counts from the top of the file.
 - The first word after `HEAP EXERCISE` is the sheet's code. The sheet is refused if that's another exercise's, or isn't a code. If there's no word, the code that `check` was given stands in for it.

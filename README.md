@@ -42,6 +42,11 @@ this:
         instead of: [28 free][8 used][12 free]
       Rule 7: the header just after a block says whether the next one is free.
 
+A line that starts at 00, 10 or 20 and has exactly 15 cells is refused as one cell short of a row,
+in a sheet or in rows alone, since deleting a `__` shifts the bytes after it. Other short lines are
+read as they stand, so **not every lost `__` is caught.** A wide gap is refused too, unless its line
+starts at 00, 10 or 20 and gives whole rows.
+
 `stale-tags` can have two answers, since three blocks can be merged in turn or in one go. Either is
 diagnosed, and the key shows both. An answer that mixes the two ways isn't diagnosed.
 

@@ -16,6 +16,7 @@ pub table Problem | message: LogLine {
   bad_byte        | "a byte is two hex digits, or __ if it doesn't change"
   no_bytes        | "expected a byte after the colon"
   wide_gap        | "this has a wide gap; close it, or put __ for each byte in it"
+  one_cell_short  | "this is one cell short of a row; give all 16, and check that no __ was lost"
   past_end        | "this goes past the end of the heap"
   given_twice     | "this covers an address that an earlier line did"
   other_sheet     | "this sheet's code isn't the one that check was given; compare them"
@@ -66,10 +67,18 @@ fn parse_byte(word: [u8]) -> u8? {
   if digits.size == 2 { u8.of(try digits.parse_digits(16)) } else { none }
 }
 
-// A gap that's wider than the sheet's two spaces, or than one tab, may stand for bytes that don't
-// change. Whole rows have no room for any, so they can be spaced in any way.
-fn may_skip_bytes(cells: [u8]) -> Bool {
-  cells.words().count() % dump.row_size != 0 and cells.replace("\t", "  ").contains("   ")
+// Refuses a line whose bytes may not be at the addresses that the student meant.
+fn check_alignment(start: u8, cells: [u8]) {
+  count = cells.words().count()
+  starts_row = start < heap_size and start % dump.row_size == 0
+
+  // Deleting one __ from the grid shifts the rest of its row.
+  if starts_row and count == dump.row_size - 1 { fail Problem.one_cell_short }
+
+  // A gap that's wider than the sheet's two spaces, or than one tab, may stand for bytes that don't
+  // change. Whole rows have no room for any, so they can be spaced in any way.
+  gives_whole_rows = starts_row and count % dump.row_size == 0
+  if not gives_whole_rows and cells.replace("\t", "  ").contains("   ") { fail Problem.wide_gap }
 }
 
 fn without_spacing(text: [u8]) -> List<u8> { text.replace(" ", "").replace("\t", "") }
@@ -79,7 +88,7 @@ fn Submission.add_row(edit self, row: [u8]) {
   (address, some(cells)) = row.cut(':') else fail Problem.no_address
   start = parse_byte(address.trim()) else fail Problem.no_address
   if cells.is_empty() { fail Problem.no_bytes }
-  if may_skip_bytes(cells) { fail Problem.wide_gap }
+  check_alignment(start, cells)
 
   var at = Int(start)
   for cell in cells.words() {

@@ -117,7 +117,7 @@ test "a byte is read in its own column, or refused if an empty cell comes before
   has_tabs: Bool,
 ) {
   text = row_with_empty_cells(earlier + [some(last), none], has_tabs)
-  if earlier.has(none) {
+  if earlier.has(none) or earlier.size == 14 {  // 15 cells are one short of a row.
     expect parse(text) fails BadLine { number: 1, .. }
   } else {
     var expected = sevens
