@@ -260,6 +260,33 @@ test "a combination's mistakes are explained in the order that they first matter
   with_tool(() => expect diagnosis_of("R252-16PB-2HM", answer) == expected)
 }
 
+test "a heap that still has another mistake isn't offered as the correction" with scenarios {
+  answer = """
+    00:  85 __ __ __  85 86 __ __  __ __ 86 0D  00 __ __ __
+    10:  __ __ __ __  __ __ __ 0D  __ __ __ __  __ __ __ __
+    20:  __ __ __ __  __ __ __ __  __ __ __ __  __ __ __ __
+    """
+  expected = """
+    Diagnosis: an allocator with this combination gives exactly your bytes.
+
+    Together: no-padding+no-merge-next
+
+    no-merge-next: skips the merge with the next block
+      That first matters at step 1, free(0x0D).
+        It gives:   [24 free][4 free][8 used][12 free]
+        instead of: [28 free][8 used][12 free]
+      Rule 7: the header just after a block says whether the next one is free.
+
+    no-padding: forgets to pad a block's size
+      That first matters at step 2, malloc(3).
+        It gives:   [5 used][19 free][4 free][8 used][12 free]
+        without it: [8 used][16 free][4 free][8 used][12 free]
+        rules give: [8 used][20 free][8 used][12 free]
+      Rule 3: add the tags, and then pad up to a multiple of 4.
+    """
+  with_tool(() => expect diagnosis_of(example, answer) == expected)
+}
+
 test "every combination with the fewest mistakes is named" with scenarios {
   answer = """
     00:  __ __ __ __  __ __ __ __  __ __ __ __  04 __ __ 04
