@@ -125,6 +125,31 @@ test "a combination's diagnosis shows where each of its mistakes first matters" 
   }
 }
 
+// Returns the blocks that a report's worked solution shows after a step, given as "2".
+fn solution_blocks(text: Str, step: Str) -> Str {
+  below = text.cut_text("\nStep {step}: ").1 else panic("the solution lacks that step")
+  line = below.lines().first_where(line => line.starts_with("    [")) else panic("it has no blocks")
+  line.trim()
+}
+
+test "the blocks that any diagnosis offers as right are the worked solution's for that step" (
+  recipe: Recipe,
+  made: MistakeSet,
+  way: Way,
+) {
+  exercise = recipe.exercise()
+  text = report_on(exercise, exercise.answer(made, way))
+  for paragraph in text.split_text("\n\n") {
+    (_, some(from_step)) = paragraph.cut_text("first matters at step ") else continue
+    right = solution_blocks(text, from_step.cut(',').0)
+    offered = paragraph.lines().filter_map(
+      line => line.strip_prefix("    instead of: ") else line.strip_prefix("    rules give: ")
+    )
+    expect offered.size == paragraph.count("It gives:") and offered.all(blocks => blocks == right)
+    expect not paragraph.contains("without it: {right}\n")
+  }
+}
+
 fn printed_rule(number: Str) -> Text {
   var rule = "", is_inside = false
   for line in sheet.page(example()).lines() {
