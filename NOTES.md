@@ -12,8 +12,9 @@
 6. My answer is marked against the exercise on my sheet, as I wrote it. A code with one character wrong, added or left out is refused, with no exception for older codes. A line that can't be read is refused too, and not guessed at.
 7. The worked solution's sentences lead me to the right answer, and a diagnosis cites the rule on my sheet that the mistake breaks.
 8. If I fill in my sheet's grid and check the whole file by the command at its foot, I get the same feedback as for typing those rows.
-9. An answer that was accepted before keeps its feedback, unless it's refused for the heap or calls above its question, for what's on its question or closing line, for a wide gap, or for a row that's one cell short.
+9. An answer that was accepted before keeps its feedback, unless it's refused for the heap or calls above its question, for what's on its question or closing line, for a wide gap, or for a row that's one cell short. The only other change is that `without it:` and `rules give:` may take the place of `instead of:`.
 10. A sheet that shows a heap or calls other than my code's is never marked.
+11. The blocks after `instead of:` or `rules give:` are the worked solution's for that step.
 
 ## Other rules
 - A combination is two or more different mistakes, with at most one of the four about a block's size, and at most one of the three `no-merge` ones. Its name is its mistakes joined by `+`, in the order of `heapquiz mistakes`. Lists go by fewest mistakes, then by the first mistake in that order, then the second, and so on.
@@ -29,7 +30,7 @@
 - A mistaken allocator makes each of its mistakes at every chance, and otherwise follows the printed rules in their order. `best-fit` breaks a tie by the lowest address.
 - Only `stale-tags` and the combinations with it have two ways of working, which differ when a freed block has a free block on both sides. In turn, it marks the block free, and merges it with the next and then the previous, writing new tags each time. In one go, it marks the block free, and then writes only the final block's tags. A skipped merge stays skipped in both. A student keeps to one way for the whole exercise, so an answer that mixes them gets no diagnosis.
 - A mistake that the exercise doesn't test is still diagnosed if it gives the student's bytes. If several do, all are named.
-- If no single mistake gives the bytes, then of the combinations that do, all with the fewest mistakes are named. A mistake in one first matters at the first step after which the bytes differ from those of the same combination without it, and those are the two heaps that are shown. Its paragraphs go by that step, and then in the name's order.
+- If no single mistake gives the bytes, then of the combinations that do, all with the fewest mistakes are named. A mistake in one first matters at the first step after which the bytes differ from those of the same combination without it, and those two heaps are shown unless their blocks are the same. Its paragraphs go by that step, and then in the name's order.
 - An answer that no mistake or combination gives gets its wrong bytes marked and the worked solution, but no diagnosis.
 - A code that starts with one of R to Z keeps its meaning in later versions, though a seed may not. Any other is refused like any bad code, even one that's copied correctly from the first sheets. Codes ignore case and dashes, and read O as 0, and I or L as 1.
 - A code with two characters swapped is refused, unless they're a multiple of 68 apart. A larger slip is a character that's moved, two groups that are swapped, or a stretch that's left out, typed twice or typed backward. The search passes over an exercise if one of those would turn its code into another's, so they're only sure to be refused in a code that `new` prints. Of other miscopyings, such as two wrong characters, fewer than 1 in 1,000 get through.

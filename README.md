@@ -81,7 +81,12 @@ from spacing and comments, anything else on either is refused, such as a row or 
 A combination is two or more mistakes, joined by `+` in any order. It has at most one of the four
 about a block's size, and at most one of the three `no-merge` ones. If no single mistake gives an
 answer's bytes, `check` names the combinations with the fewest mistakes that do, and shows where
-each of their mistakes first matters.
+each of their mistakes first matters. If the other mistakes would still spoil that step's blocks, it
+shows those as `without it:`, and then the right ones:
+
+    It gives:   [5 used][19 free][4 free][8 used][12 free]
+    without it: [8 used][16 free][4 free][8 used][12 free]
+    rules give: [8 used][20 free][8 used][12 free]
 
 **One mistake can hide another, so a diagnosis is the simplest explanation, and may not be what the
 student did.** `no-merge` always hides `stale-tags`, and `no-split` always hides `no-padding`, so
@@ -152,6 +157,7 @@ Only tested:
 - The worked solution, the key and the feedback, against that model on generated exercises. Writing
   the bytes that the solution's sentences name gives the answer, and skipping those that clear tags
   is diagnosed as `stale-tags`.
+- That the blocks after `instead of:` or `rules give:` are the worked solution's for that step.
 - That each mistake's advice cites the rule that it breaks, and says what that rule says.
 - That a code gives back its exercise, and is refused if any two characters are swapped. That holds
   for codes of up to 68 characters, and a new one has at most 19.

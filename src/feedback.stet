@@ -3,7 +3,7 @@ import ./codes
 import ./diagnosis { Verdict }
 import ./dump
 import ./exercise { Exercise }
-import ./heap { Image }
+import ./heap { Heap, Image }
 import ./mistakes { Mistake, MistakeSet, Way, no_mistakes }
 import ./sheet
 import ./solution
@@ -23,6 +23,19 @@ table advice(mistake: Mistake) -> Str {
 
 data Paragraph { step_index: Size, text: Text }
 
+// Taking one mistake out of a combination leaves the others, so that may not give the right blocks.
+fn contrast(given: Heap, without: Heap, right: Heap) -> List<Text> {
+  var lines: List<Text> = ["  It gives:   {solution.block_list(given)}"]
+  if without.blocks() == right.blocks() {
+    lines.push("  instead of: {solution.block_list(right)}")
+  } else {
+    lines.push("  without it: {solution.block_list(without)}")
+    lines.push("  rules give: {solution.block_list(right)}")
+  }
+
+  lines
+}
+
 // Shows the first step at which one of the mistakes makes a difference, given the others.
 fn explain_mistake(exercise: Exercise, made: MistakeSet, way: Way, mistake: Mistake) -> Paragraph {
   proved require exercise.answer(made, way) != exercise.answer(made.without(mistake), way)
@@ -30,8 +43,8 @@ fn explain_mistake(exercise: Exercise, made: MistakeSet, way: Way, mistake: Mist
 
   steps_without = exercise.steps(made.without(mistake), way)
   for index, step in exercise.steps(made, way) {
-    expected = steps_without[index].after
-    if step.after == expected { continue }
+    without = steps_without[index].after
+    if step.after == without { continue }
 
     var lines: List<Text> = [
       "{mistake.label()}: {mistake.habit}",
@@ -39,9 +52,8 @@ fn explain_mistake(exercise: Exercise, made: MistakeSet, way: Way, mistake: Mist
     ]
 
     // Stale tags change the bytes, but not the blocks.
-    if step.after.blocks() != expected.blocks() {
-      lines.push("  It gives:   {solution.block_list(step.after)}")
-      lines.push("  instead of: {solution.block_list(expected)}")
+    if step.after.blocks() != without.blocks() {
+      lines += contrast(step.after, without, exercise.steps(no_mistakes)[index].after)
     }
 
     lines.push(advice(mistake))

@@ -1,5 +1,5 @@
 import ./allocator { Outcome }
-import ./heap { Address, Heap }
+import ./heap { Address }
 import ./model
 import ./narration
 import ./samples { Recipe, layout, sample, set_of, spans_of }
@@ -75,10 +75,11 @@ fn expect_true_explanation(exercise: Exercise, made: [Mistake], way: Way) {
   if made.size > 1 { paragraphs.push("Together: {model.name(made)}") }
   for index, operation in exercise.operations {
     wrong = model.answer(spans, exercise.operations[..index + 1], made, way)
+    right = narration.block_list(model.answer(spans, exercise.operations[..index + 1], []))
     for mistake in copy waiting {
       others = made.filter(other => other != mistake)
-      right = model.answer(spans, exercise.operations[..index + 1], others, way)
-      if wrong == right { continue }
+      without = model.answer(spans, exercise.operations[..index + 1], others, way)
+      if wrong == without { continue }
 
       var expected: List<Text> = [
         "{mistake.label()}: {mistake.habit}",
@@ -86,7 +87,11 @@ fn expect_true_explanation(exercise: Exercise, made: [Mistake], way: Way) {
       ]
       if mistake != :stale_tags {
         expected.push("  It gives:   {narration.block_list(wrong)}")
-        expected.push("  instead of: {narration.block_list(right)}")
+        blocks = narration.block_list(without)
+        if blocks != right { expected.push("  without it: {blocks}") }
+        expected.push(
+          if blocks == right { "  instead of: {right}" } else { "  rules give: {right}" }
+        )
       }
 
       expected.push(advice(mistake))

@@ -248,13 +248,15 @@ test "a combination's mistakes are explained in the order that they first matter
     best-fit: takes the smallest free block that fits, not the first
       That first matters at step 2, malloc(12).
         It gives:   [28 free][4 used][16 used]
-        instead of: [14 used][14 free][4 used][16 free]
+        without it: [14 used][14 free][4 used][16 free]
+        rules give: [16 used][12 free][4 used][16 free]
       Rule 4: stop at the first free block that's large enough.
 
     no-padding: forgets to pad a block's size
       That first matters at step 3, malloc(3).
         It gives:   [5 used][23 free][4 used][16 used]
-        instead of: [8 used][20 free][4 used][16 used]
+        without it: [8 used][20 free][4 used][16 used]
+        rules give: [16 used][8 used][4 free][4 used][16 free]
       Rule 3: add the tags, and then pad up to a multiple of 4.
     """
   with_tool(() => expect diagnosis_of("R252-16PB-2HM", answer) == expected)
@@ -308,7 +310,8 @@ test "every combination with the fewest mistakes is named" with scenarios {
     no-merge-previous: skips the merge with the previous block
       That first matters at step 2, free(0x0D).
         It gives:   [12 free][4 free][8 used][4 used][4 used][16 free]
-        instead of: [16 free][8 used][4 used][4 used][16 free]
+        without it: [16 free][8 used][4 used][4 used][16 free]
+        rules give: [8 used][16 free][4 used][4 used][16 free]
       Rule 7: the footer just before a block says if the previous one is free.
 
     Together: best-fit+no-merge
@@ -322,7 +325,8 @@ test "every combination with the fewest mistakes is named" with scenarios {
     no-merge: never merges free blocks
       That first matters at step 2, free(0x0D).
         It gives:   [12 free][4 free][8 used][4 used][4 used][16 free]
-        instead of: [16 free][8 used][4 used][4 used][16 free]
+        without it: [16 free][8 used][4 used][4 used][16 free]
+        rules give: [8 used][16 free][4 used][4 used][16 free]
       Rule 7: free looks at both neighbors, and merges with any that are free.
     """
   with_tool(() => expect diagnosis_of("S412-1163-QAED", answer) == expected)
