@@ -134,6 +134,14 @@ fn run(command: Command) -> u8 {
 }
 
 fn main() -> u8 {
+  // Exit codes 0 and 1 mean that all of the output was written.
+  claim if result <= 1 {
+    after Console.print(_) returned _ { Stdout.flush returned :done }
+  }
+
+  // There's no other way to print, apart from the help, whose loss the runtime reports.
+  claim never uses Stdout except [Console.print, Stdout.flush, cli.read, cli.report]
+
   command = cli.read<Command>("heapquiz") catch e { return cli.report(e) }
   run(command) catch failure {
     match failure {

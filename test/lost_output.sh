@@ -5,6 +5,7 @@ set -eu
 
 code=R450-34Q2-3GC
 echo '10: 08' > wrong
+"$PROGRAM" key "$code" | grep -A 5 '^So these bytes' | tail -n 4 > right
 
 expect_told() {
   if [ "$status" != 101 ] || [ "$(cat errors)" != "The program couldn't write its standard output." ]
@@ -25,3 +26,9 @@ expect_loss() {
 }
 
 expect_loss check "$code" wrong
+expect_loss check "$code" right
+expect_loss new
+expect_loss show "$code"
+expect_loss key "$code"
+expect_loss mistakes
+expect_loss --help
