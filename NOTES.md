@@ -15,6 +15,7 @@
 9. An answer that was accepted before keeps its feedback, unless it's refused for the heap or calls above its question, for what's on its question or closing line, for a wide gap, or for a row that's one cell short. The only other change is that `without it:` and `rules give:` may take the place of `instead of:`.
 10. A sheet that shows a heap or calls other than my code's is never marked.
 11. The blocks after `instead of:` or `rules give:` are the worked solution's for that step.
+12. If a command exits with 0 or 1, all of its output was written.
 
 ## Other rules
 - A combination is two or more different mistakes, with at most one of the four about a block's size, and at most one of the three `no-merge` ones. Its name is its mistakes joined by `+`, in the order of `heapquiz mistakes`. Lists go by fewest mistakes, then by the first mistake in that order, then the second, and so on.

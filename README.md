@@ -51,7 +51,8 @@ starts at 00, 10 or 20 and gives whole rows.
 diagnosed, and the key shows both. An answer that mixes the two ways isn't diagnosed.
 
 `check` exits with 0 for a right answer, 1 for a wrong one, and 2 if it can't read the code or the
-answer. Any command exits with 101 if it can't write its output.
+answer. Any command exits with 101 and a message if its output is closed or the disk is full. If the
+reader of a pipe has gone, as with `| head`, it ends quietly, which a shell shows as 141.
 
 ## Handing in a whole sheet
 
@@ -132,6 +133,9 @@ Proved about a code, taken as the list of numbers that its characters stand for:
 - A code that doesn't start with one of R to Z never passes. The earliest version's codes don't
   start that way, so they're refused, even with one of those slips.
 
+It's proved that a command only exits with 0 or 1 once the system has taken all that it printed. For
+`--help`, that's only tested.
+
 It's also proved that no index, sum or range check in heapquiz's own code can fail, apart from the
 64-bit count of an answer's lines. That leaves out Stet's libraries, and one deliberate crash, which
 would happen if `new` drew an invalid exercise.
@@ -165,4 +169,4 @@ Only tested:
 - That a whole sheet gets the feedback for its rows alone, and is refused if the code at its top is
   another exercise's, if its heap or calls were edited, or if something was typed on its question or
   closing line.
-- The exit codes 0, 1 and 2. Exiting with 101 isn't tested.
+- The exit codes 0, 1 and 2, and that lost output gives 101 and a message.

@@ -143,8 +143,8 @@ fn main() -> u8 {
   claim never uses Stdout except [Console.print, Stdout.flush, cli.read, cli.report]
 
   command = cli.read<Command>("heapquiz") catch e { return cli.report(e) }
-  run(command) catch failure {
-    match failure {
+  exit_code = run(command) catch failure {
+    return match failure {
       Refusal(refusal) => io.report(2, "heapquiz: {refusal.message}")
       BadName(name) => io.report(2, "heapquiz: {system.unquoted_line(name.message())}")
       NotTested(untested) => io.report(
@@ -157,4 +157,8 @@ fn main() -> u8 {
       io.Error(error) => io.report(2, "heapquiz: {error}")
     }
   }
+
+  // The runtime only reports lost output if the exit code is 0. These are its code and its words.
+  if Stdout.flush() is :done { return exit_code }
+  io.report(101, "The program couldn't write its standard output.")
 }
