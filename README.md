@@ -119,6 +119,9 @@ Proved about marking:
   combination exactly when that gives the bytes and nothing with fewer mistakes does.
 - Each mistake in a diagnosis makes a difference at some step. That the feedback shows the first
   such step is only tested.
+- The rows and calls that are found above a sheet's question only pass if they're the ones that are
+  due, in order, with the heap or the calls left out whole if at all. Finding them, and writing out
+  the ones that are due, is only tested.
 
 Proved about what an exercise tests:
 - A mistake or a combination counts as tested exactly when it gives a wrong answer that no other

@@ -11,7 +11,7 @@ pub const title = "HEAP EXERCISE"
 pub const question = "Which bytes end up different?"
 pub const closing = "To have it marked"
 
-// A sheet that's handed back is compared with these two lines, so the same goes for them.
+// It's also compared with the whole of these two lines, so their wording has to stay too.
 pub const question_line = "{question} Fill in their new values, and leave the rest."
 pub fn closing_line(code: Str) -> Text { "{closing}, type those rows into: heapquiz check {code}" }
 
