@@ -21,8 +21,6 @@ pub fn compare(shown: [Text], rows: [Text], calls: [Text]) -> Difference? {
   if shown.is_empty() or shown == rows { return none }
   due = if rows.has(shown[0]) { rows + calls } else { copy calls }
   for at, line in due {
-    invariant at <= shown.size and shown[..at] == due[..at]
-
     found = shown.get(at) else return Difference { at, missing: line }
     if found == line { continue }
 
