@@ -1,8 +1,5 @@
 # Notes
 
-## Open questions
-- Should a heap or calls be compared when their lines don't begin like a row or a call, as in `> 00: 88` or `1. free(0x01)`? Rule 10 suggests so, but the ticket says that other wording isn't compared. So if all of the rows, or all of the calls, are written that way, they count as left out.
-
 ## Rules that must always hold
 1. An exercise has exactly one right answer, and I can work it out from my sheet alone.
 2. I'm told that I'm right when my bytes are that answer, and only then.
@@ -13,7 +10,7 @@
 7. The worked solution's sentences lead me to the right answer, and a diagnosis cites the rule on my sheet that the mistake breaks.
 8. If I fill in my sheet's grid and check the whole file by the command at its foot, I get the same feedback as for typing those rows.
 9. An answer that was accepted before keeps its feedback, unless it's refused for the heap or calls above its question, for what's on its question or closing line, for a wide gap, or for a row that's one cell short. The only other change is that `without it:` and `rules give:` may take the place of `instead of:`.
-10. A sheet that shows a heap or calls other than my code's is never marked.
+10. A sheet is never marked if, above its question, the lines that begin like a row or a call show a heap or calls other than my code's.
 11. The blocks after `instead of:` or `rules give:` are the worked solution's for that step.
 12. If a command exits with 0 or 1, all of its output was written.
 

@@ -72,7 +72,11 @@ isn't the one that `check` was given. A line's number in a refusal counts from t
 Above the question, the lines that begin like a row or a call have to be that code's starting heap
 and calls, in order, apart from spacing and comments. The heap or the calls may be left out whole,
 but not in part. Otherwise the sheet is refused, with the first line that's changed or extra, or
-with what's missing. The other wording above the question isn't compared.
+with what's missing.
+
+**Any other line above the question is other wording, and isn't compared,** even one such as
+`1. free(0x01)` or `> 00: 88`. A heap or calls that are written wholly that way count as left out,
+so the sheet is marked whatever they say.
 
 The question may be cut short after its `?`, and the closing line after `To have it marked`. Apart
 from spacing and comments, anything else on either is refused, such as a row or another code.
