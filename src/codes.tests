@@ -1,5 +1,5 @@
-import ./samples { Recipe, sample }
 import ./mistakes
+import ./samples { Recipe, example_code, sample }
 
 test "a code gives back its exercise" (recipe: Recipe) {
   exercise = recipe.exercise()
@@ -102,7 +102,7 @@ test "a code with a character added or left out is refused" (recipe: Recipe) {
 test "a 0 at the end doesn't turn a code into another exercise's" {
   // In the first spelling, each pair's codes differ only by that 0.
   (shorter, longer) = each(
-    ("R450-34Q2-3GC", "S450-34Q2-3KQZ"),
+    (example_code, "S450-34Q2-3KQZ"),
     ("S414-1210-2YKR", "T414-1210-2Y32-Q"),
     ("Z634-3063-GP", "R634-3063-XA4"),
     ("R634-3063-XA4", "S634-3063-XDFZ"),

@@ -2,11 +2,9 @@ import ./allocator { Outcome }
 import ./heap { Address }
 import ./model
 import ./narration
-import ./samples { Recipe, layout, sample, set_of, spans_of }
+import ./samples { Recipe, example, layout, sample, set_of, spans_of }
 
 const diagnoses_text: Str = embed "../test/expected/diagnoses.txt"
-
-fn example() -> Exercise { codes.decode("R450-34Q2-3GC") else panic("not a code") }
 
 fn report_on(exercise: Exercise, bytes: Image) -> Text {
   report(exercise, bytes, diagnosis.diagnose(exercise, bytes))

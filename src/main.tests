@@ -4,10 +4,11 @@ import ./allocator { Operation }
 import ./dump
 import ./mistakes { Way }
 import ./model { Span }
-import ./samples { Recipe, set_of }
+import ./samples {
+  Recipe, example_code, example_sheet, exercise_of, fill_in, right_rows, right_sheet, set_of,
+  with_headings,
+}
 
-const example = "R450-34Q2-3GC"
-const sheet_text: Str = embed "../test/expected/sheet.txt"
 const key_text: Str = embed "../test/expected/key.txt"
 const key_together_text: Str = embed "../test/expected/key-together.txt"
 const feedback_text: Str = embed "../test/expected/feedback.txt"
@@ -20,12 +21,12 @@ fn code_on(page: Str) -> Str {
 
 test "show prints the rules, the bytes, the calls and room for an answer" with scenarios {
   with_tool(() => {
-    expect run_command("show {example}") == CommandResult { stdout: sheet_text }
+    expect run_command("show {example_code}") == CommandResult { stdout: example_sheet }
   })
 }
 
 test "key prints the working, and the answer of each tested mistake" with scenarios {
-  with_tool(() => expect run_command("key {example}") == CommandResult { stdout: key_text })
+  with_tool(() => expect run_command("key {example_code}") == CommandResult { stdout: key_text })
 }
 
 test "key lists only what was asked for, once each and in list order" with scenarios {
@@ -105,7 +106,7 @@ test "with no combination, a seed gives the sheet that it gave before there were
 }
 
 test "a name that can't be tested is refused, with the reason" with scenarios {
-  command = each("new", "key {example}")
+  command = each("new", "key {example_code}")
   (name, message) = each(
     (
       "no-merge+",
@@ -130,7 +131,7 @@ test "a name that can't be tested is refused, with the reason" with scenarios {
 
 test "a mistyped code is refused" with scenarios {
   command = each("show", "check", "key")
-  typed = each("4503-4Q32-K8", "R450-34Q3-2GC", "R450-34Q2-3GC0")
+  typed = each("4503-4Q32-K8", "R450-34Q3-2GC", "{example_code}0")
   with_tool(() => {
     expect run_command("{command} {typed}") == CommandResult {
       exit_code: 2,
@@ -156,10 +157,10 @@ test "check marks the wrong bytes, names the mistake and shows the working" with
   answer = "00: 88 __ __ __ __ __ __ 88 88 __ __ 00 00 __ __ 88\r\n10: 08\r\n17: 08"
   with_tool(() => {
     expected = CommandResult { exit_code: 1, stdout: feedback_text }
-    expect run_command("check {example}", input: answer) == expected
+    expect run_command("check {example_code}", input: answer) == expected
 
     scenarios.write_file("ada.txt", "\u{FEFF}{answer}")
-    expect run_command("check {example} ada.txt") == expected
+    expect run_command("check {example_code} ada.txt") == expected
   })
 }
 
@@ -177,7 +178,7 @@ test "stale tags are diagnosed whether three blocks are merged in one go or in t
     10: 0C __ __ __  __ __ __ 0C  __ __ __ 0C  __ __ __ __
     """
   with_tool(() => {
-    marked = run_command("check {example}", input: answer)
+    marked = run_command("check {example_code}", input: answer)
     expect marked.exit_code == 1 and marked.stdout.contains(stale_tags_diagnosis)
     expect marked.stdout.contains("That first matters at step 1, free(0x0D).\n  Rule 8: ")
   })
@@ -286,7 +287,7 @@ test "a heap that still has another mistake isn't offered as the correction" wit
         rules give: [8 used][20 free][8 used][12 free]
       Rule 3: add the tags, and then pad up to a multiple of 4.
     """
-  with_tool(() => expect diagnosis_of(example, answer) == expected)
+  with_tool(() => expect diagnosis_of(example_code, answer) == expected)
 }
 
 test "every combination with the fewest mistakes is named" with scenarios {
@@ -358,7 +359,7 @@ test "an answer that can't be read isn't marked, and doesn't give away the solut
     ("lost.txt", "", "\"lost.txt\": no such file or folder"),
   )
   with_tool(() => {
-    expect run_command("check {example} {file}", input: input)
+    expect run_command("check {example_code} {file}", input: input)
       == CommandResult { exit_code: 2, stderr: "heapquiz: {message}\n" }
   })
 }
@@ -370,7 +371,7 @@ test "a right answer with spaces in place of its __ isn't marked as wrong" with 
     10:  0C                    00  00       0C
     """
   with_tool(() => {
-    expect run_command("check {example}", input: answer) == CommandResult {
+    expect run_command("check {example_code}", input: answer) == CommandResult {
       exit_code: 2,
       stderr: "heapquiz: line 2: this has a wide gap; close it, or put __ for each byte in it\n",
     }
@@ -380,7 +381,7 @@ test "a right answer with spaces in place of its __ isn't marked as wrong" with 
 test "a right answer is passed if its lines end with CR alone" with scenarios {
   answer = "00: 88 __ __ __ __ __ __ 88 88 __ __ 00 00 __ __ 88 # two blocks\r"
     + "10: 0C __ __ __ __ __ __ 00 00 __ __ 0C\r"
-  with_tool(() => expect run_command("check {example}", input: answer).exit_code == 0)
+  with_tool(() => expect run_command("check {example_code}", input: answer).exit_code == 0)
 }
 
 fn number(digits: Str, radix: Int) -> Int {
@@ -437,17 +438,6 @@ test "a student who has only the sheet is passed, or told of their own mistake" 
   })
 }
 
-const right_rows = """
-  00:  88 __ __ __  __ __ __ 88  88 __ __ 00  00 __ __ 88
-  10:  0C __ __ __  __ __ __ 00  00 __ __ 0C  __ __ __ __
-  20:  __ __ __ __  __ __ __ __  __ __ __ __  __ __ __ __
-  """
-
-// Types over the sheet's last grid, below its column headings.
-fn fill_in(page: Str, rows: Str) -> Text {
-  page.replace(dump.blank_rows().lines()[1..].join("\n"), rows)
-}
-
 // Checks that a whole sheet, in a file or on standard input, gets the feedback for its rows alone.
 fn expect_marked_as(code: Str, page: Str, rows: Str, exit_code: Int, verdict: Str) {
   alone = run_command("check {code}", input: rows)
@@ -460,12 +450,14 @@ fn expect_marked_as(code: Str, page: Str, rows: Str, exit_code: Int, verdict: St
 
 test "a whole sheet with the right rows is passed" with scenarios {
   with_tool(() => {
-    expect_marked_as(example, fill_in(sheet_text, right_rows), right_rows, 0, "Right!")
+    expect_marked_as(example_code, right_sheet, right_rows, 0, "Right!")
   })
 }
 
 test "a sheet that comes back untouched is marked wrong" with scenarios {
-  with_tool(() => expect_marked_as(example, sheet_text, dump.blank_rows(), 1, "No diagnosis"))
+  with_tool(
+    () => expect_marked_as(example_code, example_sheet, dump.blank_rows(), 1, "No diagnosis")
+  )
 }
 
 test "a whole sheet is diagnosed, with a name on top, notes, and CR LF" with scenarios {
@@ -475,7 +467,7 @@ test "a whole sheet is diagnosed, with a name on top, notes, and CR LF" with sce
     20:  00 __ __ 00  00 __ __ __  __ __ __ 13  __ __ __ __
     """
   with_tool(() => {
-    filled = fill_in(run_command("show S254-1213-2WXB").stdout, rows)
+    filled = fill_in(run_command("show S254-1213-2WXB").stdout, with_headings(rows))
     noted = filled.replace("malloc(4)", "malloc(4)   # needs 6\n# so it splits")
     page = "# My name goes here\n\n{noted}".replace("\n", " \r\n")
     expect_marked_as("s25412132wxb", page, rows, 1, "\nno-padding: ")
@@ -495,15 +487,15 @@ test "a whole sheet that can't be read isn't marked" with scenarios {
   no_question = "the sheet has no \"Which bytes end up different?\" line; put it above the rows"
   (page, message) = each(
     (
-      "# My name goes here\n{fill_in(sheet_text, right_rows.replace("10:  0C", "10:  C"))}",
+      "# My name goes here\n{right_sheet.replace("10:  0C", "10:  C")}",
       "line 42: a byte is two hex digits, or __ if it doesn't change",
     ),
-    ("{sheet_text.cut_text("Which bytes").0}", no_question),
-    (fill_in(sheet_text, right_rows).replace("Which bytes", "# Which bytes"), no_question),
-    (fill_in(sheet_text, ""), "the answer is empty; give rows such as 0C: 88 __ 00"),
+    ("{example_sheet.cut_text("Which bytes").0}", no_question),
+    (right_sheet.replace("Which bytes", "# Which bytes"), no_question),
+    (fill_in(example_sheet, dump.ruler), "the answer is empty; give rows such as 0C: 88 __ 00"),
   )
   with_tool(() => {
-    expect run_command("check {example}", input: page)
+    expect run_command("check {example_code}", input: page)
       == CommandResult { exit_code: 2, stderr: "heapquiz: {message}\n" }
   })
 }
@@ -513,15 +505,15 @@ test "any sheet that's filled in gives the bytes that were typed" (recipe: Recip
   grid = dump.changed_rows(bytes, exercise.start.bytes)
 
   var answer = Submission(exercise)
-  answer.add_lines(sheet.page(exercise).replace(dump.blank_rows(), grid))
+  answer.add_lines(fill_in(sheet.page(exercise), grid))
   expect answer.bytes() == bytes
 }
 
 test "a sheet isn't marked by another exercise's code, even if its rows are right for that one"
     with scenarios {
   with_tool(() => {
-    page = fill_in(run_command("show S412-1163-QAED").stdout, right_rows)
-    expect run_command("check {example}", input: page) == CommandResult {
+    page = fill_in(run_command("show S412-1163-QAED").stdout, with_headings(right_rows))
+    expect run_command("check {example_code}", input: page) == CommandResult {
       exit_code: 2,
       stderr: "heapquiz: line 1: this sheet's code isn't the one that check was given; compare them\n",
     }
@@ -538,7 +530,7 @@ test "no sheet is read as the answer to another exercise" (printed: Recipe, othe
 }
 
 fn expect_refused(page: Str, message: Str) {
-  expect run_command("check {example}", input: page)
+  expect run_command("check {example_code}", input: page)
     == CommandResult { exit_code: 2, stderr: "heapquiz: {message}\n" }
 }
 
@@ -546,12 +538,11 @@ const setup_advice = "answers go below the question, and notes after #"
 
 test "a sheet isn't marked if its heap or calls were changed, or are another exercise's"
     with scenarios {
-  filled = fill_in(sheet_text, right_rows)
-  other = fill_in(sheet.page(look_up("S412-1163-QAED")), right_rows)
+  other = fill_in(sheet.page(exercise_of("S412-1163-QAED")), with_headings(right_rows))
   (page, line_number) = each(
-    (filled.replace("free(0x0D)", "free(0x01)"), 33),
+    (right_sheet.replace("free(0x0D)", "free(0x01)"), 33),
     (
-      sheet_text
+      example_sheet
         .replace(
           "0C 00 00 00  00 00 00 00  00 00 00 0C  8C",
           "88 00 00 00  00 00 00 88  88 00 00 00  00",
@@ -559,7 +550,7 @@ test "a sheet isn't marked if its heap or calls were changed, or are another exe
         .replace("00 00 00 00  00 00 00 8C  04 00 00 04", "0C 00 00 00  00 00 00 00  00 00 00 0C"),
       27,
     ),
-    (sheet_text.replace("Which bytes", "{right_rows}\n\nWhich bytes"), 37),
+    (example_sheet.replace("Which bytes", "{right_rows}\n\nWhich bytes"), 37),
     (other.replace(" S412-1163-QAED", ""), 27),
   )
   problem = "this differs from the exercise's starting heap and calls"
@@ -574,7 +565,7 @@ test "a sheet with part of its heap or calls left out is told what's missing" wi
     (33, 33, "free(0x0D)"),
     (35, 36, "malloc(4)"),
   )
-  var lines = fill_in(sheet_text, right_rows).lines().map(line => "{line}")
+  var lines = right_sheet.lines().map(line => "{line}")
   lines.remove(deleted - 1)
   message = "line {line_number}: {name} is missing above this; {setup_advice}"
   with_tool(() => expect_refused(lines.join("\n"), message))
@@ -582,15 +573,16 @@ test "a sheet with part of its heap or calls left out is told what's missing" wi
 
 test "a sheet is still marked with no code on top, other spacing, notes and a shorter question"
     with scenarios {
-  page = fill_in(sheet_text, right_rows.replace("0C  __ __ __ __", "0C"))
-    .replace("EXERCISE {example}", "EXERCISE")
+  page = right_sheet
+    .replace("0C  __ __ __ __", "0C")
+    .replace("EXERCISE {example_code}", "EXERCISE")
     .replace(
       "    10:  00 00 00 00  00 00 00 8C  04 00 00 04  ",
       "10: 00 00 00 00 00 00 00 8C 04 00 00 04 ",
     )
     .replace("    malloc(3)", "malloc(3)   # 3 + 2, padded to 8\n# 00: 88")
     .replace(" Fill in their new values, and leave the rest.", "")
-  with_tool(() => expect_marked_as(example, page, right_rows, 0, "Right!"))
+  with_tool(() => expect_marked_as(example_code, page, right_rows, 0, "Right!"))
 }
 
 // What a student may do to the lines that show the starting heap and the calls.
@@ -677,10 +669,10 @@ test "a row at the end of the question or the closing line is refused, and so is
     with scenarios {
   (printed, typed, line_number) = each(
     ("leave the rest.", "leave the rest. 2F: 00", 37),
-    ("check {example}", "check {example} 2F: 00", 44),
-    ("check {example}", "check S412-1163-QAED", 44),
+    ("check {example_code}", "check {example_code} 2F: 00", 44),
+    ("check {example_code}", "check S412-1163-QAED", 44),
   )
-  page = fill_in(sheet_text, right_rows).replace(printed, typed)
+  page = right_sheet.replace(printed, typed)
   problem = "this isn't as it was printed for this code; rows go on lines of their own"
   with_tool(() => expect_refused(page, "line {line_number}: {problem}"))
 }
@@ -694,7 +686,7 @@ test "a wide gap is refused in a line of 16 cells that starts in the middle of a
 
 test "a row with one __ deleted is refused, alone or in a sheet" with scenarios {
   rows = right_rows.replace("00:  88 __", "00:  88 ")
-  (answer, line_number) = each((rows, 1), (fill_in(sheet_text, rows), 40))
+  (answer, line_number) = each((rows, 1), (fill_in(example_sheet, with_headings(rows)), 40))
   problem = "this is one cell short of a row; give all 16, and check that no __ was lost"
   with_tool(() => expect_refused(answer, "line {line_number}: {problem}"))
 }

@@ -1,9 +1,34 @@
-// Heaps and exercises for the tests to start from.
+// Heaps, exercises and sheets for the tests to start from.
 import ./allocator { Operation, Request }
+import ./codes
+import ./dump
 import ./exercise { Exercise }
 import ./heap { Block }
 import ./mistakes { Mistake, MistakeSet, no_mistakes }
 import ./model { Span }
+
+// The exercise that README.md and most of test/expected/ show.
+pub const example_code = "R450-34Q2-3GC"
+pub const example_sheet: Str = embed "../test/expected/sheet.txt"
+
+pub fn exercise_of(code: Str) -> Exercise { codes.decode(code) else panic("not a code") }
+
+pub fn example() -> Exercise { exercise_of(example_code) }
+
+// Types over a sheet's last grid, column headings and all. In the example, that grid is lines 39 to
+// 42 of the 44.
+pub fn fill_in(page: Str, grid: Str) -> Text { page.replace(dump.blank_rows(), grid) }
+
+// The example's right answer, as rows alone and as a whole sheet.
+pub const right_rows = """
+  00:  88 __ __ __  __ __ __ 88  88 __ __ 00  00 __ __ 88
+  10:  0C __ __ __  __ __ __ 00  00 __ __ 0C  __ __ __ __
+  20:  __ __ __ __  __ __ __ __  __ __ __ __  __ __ __ __
+  """
+
+pub const right_sheet = fill_in(example_sheet, with_headings(right_rows))
+
+pub fn with_headings(rows: Str) -> Text { "{dump.ruler}\n{rows}" }
 
 // Lays blocks end to end. "u8 f40" is 8 bytes in use, and then 40 free.
 pub fn layout(text: Str) -> List<Block> {

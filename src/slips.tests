@@ -1,7 +1,6 @@
 import ./mistakes { sets_of_size }
+import ./samples { example, exercise_of }
 import ./search
-
-fn exercise_of(code: Str) -> Exercise { codes.decode(code) else panic("not a code") }
 
 test "each kind of slip is tried, at the start, in the middle and at the end" {
   examples = each(
@@ -26,7 +25,7 @@ test "the search passes over an exercise whose code could slip into another's" {
     and found != exercise_of(code)
 }
 
-expect has_safe_code(exercise_of("R450-34Q2-3GC"))
+expect has_safe_code(example())
 
 test "a slip that leaves a code as it was doesn't count against it" {
   expect has_safe_code(exercise_of("T414-1210-2Y32-Q"))

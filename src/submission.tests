@@ -1,11 +1,11 @@
 import ./heap { Address }
-import ./samples { Recipe }
+import ./samples { Recipe, example, example_code, example_sheet, fill_in }
 
 const sevens: Image = [7; heap_size]
+const line_breaks: [Str] = ["\n", "\r\n", "\r", "\u{B}", "\u{C}", "\u{85}", "\u{2028}", "\u{2029}"]
 
 fn parse(text: Str) -> Image? {
-  exercise = codes.decode("R450-34Q2-3GC") else panic("it's the code in sheet.txt")
-  var submission = Submission { exercise, image: sevens }
+  var submission = Submission { exercise: example(), image: sevens }
   for line in text.lines() { submission.add_lines(line) }
   submission.bytes()
 }
@@ -127,52 +127,53 @@ test "a byte is read in its own column, or refused if an empty cell comes before
 }
 
 test "each line counts, whichever of Unicode's line breaks ends it" (bytes: Image) {
-  line_break = each("\n", "\r\n", "\r", "\u{B}", "\u{C}", "\u{85}", "\u{2028}", "\u{2029}")
+  line_break = each(line_breaks)
   ending = "{each("", " # a comment")}{line_break}"
   text = dump.rows(bytes).replace("\n", ending)
   expect parse(text) == bytes
   expect parse("{text}{ending}88") fails BadLine { number: 5, problem: :no_address }
 }
 
-const blank_sheet: Str = embed "../test/expected/sheet.txt"
-
-// Replaces the last grid, which is lines 39 to 42 of the 44.
-fn sheet_with(grid: Str) -> Text { blank_sheet.replace(dump.blank_rows(), grid) }
-
 test "a whole sheet gives just the rows below its question" (bytes: Image) {
-  expect parse(sheet_with(dump.changed_rows(bytes, sevens))) == bytes
+  expect parse(fill_in(example_sheet, dump.changed_rows(bytes, sevens))) == bytes
 }
 
 test "a whole sheet can have comments, blank lines and spaces anywhere, and any line break" (
   bytes: Image,
 ) {
-  line_break = each("\n", "\r\n", "\r", "\u{B}", "\u{C}", "\u{85}", "\u{2028}", "\u{2029}")
+  line_break = each(line_breaks)
   between = each(" \t\n\n\t ", " # 00: 88\n# Which bytes end up different?\n")
-  page = "\n{sheet_with(dump.rows(bytes))}".replace("\n", between).replace("\n", line_break)
+  page =
+    "\n{fill_in(example_sheet, dump.rows(bytes))}".replace("\n", between).replace("\n", line_break)
   expect parse(page) == bytes
   expect parse("{page}88") fails BadLine { number: 91, problem: :no_address }
 }
 
 test "a sheet's rows go on below its closing line" {
-  expect parse("{sheet_with("00: 88")}17: 08") == parse("00: 88\n17: 08")
-  expect parse("{blank_sheet}17: 08") fails BadLine { number: 45, problem: :given_twice }
+  expect parse("{fill_in(example_sheet, "00: 88")}17: 08") == parse("00: 88\n17: 08")
+  expect parse("{example_sheet}17: 08") fails BadLine { number: 45, problem: :given_twice }
 }
 
 test "a second sheet in the file is refused" {
-  expect parse(blank_sheet.repeat(2)) fails BadLine { number: 45, problem: :no_address }
+  expect parse(example_sheet.repeat(2)) fails BadLine { number: 45, problem: :no_address }
 }
 
 test "a sheet's text is refused in an answer that doesn't begin with its title" {
   first = each("00: 88", dump.ruler)
-  second = each("HEAP EXERCISE R450-34Q2-3GC", "Which bytes end up different?", "To have it marked")
+  second =
+    each("HEAP EXERCISE {example_code}", "Which bytes end up different?", "To have it marked")
   expect parse("{first}\n{second}\n17: 08") fails BadLine { number: 2, problem: :no_address }
-  expect parse("{each("Ada", "heap exercise")}\n{blank_sheet}") fails BadLine { number: 1, .. }
+  expect parse("{each("Ada", "heap exercise")}\n{example_sheet}") fails BadLine { number: 1, .. }
 }
 
 test "a line that can't be read in a sheet has the same problem as it has alone" {
   line = each("04 88", "04:", "04: 8 C", "04: 84   84", "30: 00", "00: 84", "Thanks!")
   _ = parse("00: 88\n{line}") catch BadLine(alone) {
-    expect parse(sheet_with("00: 88\n{line}")) fails BadLine { number: 40, problem: alone.problem }
+    expect parse(fill_in(example_sheet, "00: 88\n{line}")) fails BadLine {
+      number: 40,
+      problem: alone.problem,
+    }
+
     return
   }
 
@@ -180,11 +181,11 @@ test "a line that can't be read in a sheet has the same problem as it has alone"
 }
 
 fn sheet_titled(rest: Str) -> Text {
-  blank_sheet.replace("EXERCISE R450-34Q2-3GC", "EXERCISE{rest}")
+  example_sheet.replace("EXERCISE {example_code}", "EXERCISE{rest}")
 }
 
 test "a sheet's code can be spelled in any way, have words after it, or be deleted" {
-  rest = each(" r45o34q23gc", "\tR450-34Q2-3GC Ada", "", " # Ada")
+  rest = each(" r45o34q23gc", "\t{example_code} Ada", "", " # Ada")
   expect parse(sheet_titled(rest)) == sevens
 }
 
@@ -192,7 +193,7 @@ test "a sheet is refused if its code is another exercise's, or isn't one" {
   code = each("S412-1163-QAED", "R450-34Q2-3G", "R450-34Q2-3GC0", "6343-063X-D0", "é")
   page = sheet_titled(" {code}")
   expect parse("# Ada\n{page}") fails BadLine { number: 2, problem: :other_sheet }
-  expect parse("HEAP EXERCISE R450-34Q2-3GC\n{page}") fails BadLine {
+  expect parse("HEAP EXERCISE {example_code}\n{page}") fails BadLine {
     number: 2,
     problem: :other_sheet,
   }
@@ -253,5 +254,5 @@ test "any grid that loses one cell is refused, alone or in a sheet" (bytes: Imag
   column = 9 + lost % 16 * 3 + lost % 16 / 4
   lines[index] = lines[index][..column - each(0, 1)] + lines[index][column + 2..]
   expect parse(lines.join("\n")) fails BadLine { number: 1 + index, .. }
-  expect parse(sheet_with(lines.join("\n"))) fails BadLine { number: 39 + index, .. }
+  expect parse(fill_in(example_sheet, lines.join("\n"))) fails BadLine { number: 39 + index, .. }
 }
