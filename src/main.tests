@@ -8,16 +8,11 @@ import ./samples {
   Recipe, example_code, example_sheet, exercise_of, fill_in, right_rows, right_sheet, set_of,
   with_headings,
 }
+import ./tool { code_on, expect_answer_refused, expect_marked_as, expect_refused, with_tool }
 
 const key_text: Str = embed "../test/expected/key.txt"
 const key_together_text: Str = embed "../test/expected/key-together.txt"
 const feedback_text: Str = embed "../test/expected/feedback.txt"
-
-fn with_tool(scene: fn()) { scenarios.run(main, autostart: false, scene) }
-
-fn code_on(page: Str) -> Str {
-  page.words().get(2) else panic("a page starts with its code")
-}
 
 test "show prints the rules, the bytes, the calls and room for an answer" with scenarios {
   with_tool(() => {
@@ -46,10 +41,7 @@ test "key refuses what the exercise doesn't test, and names the first in list or
     ),
     ("W45B-Q4E -t no-padding+best-fit -t no-split -t stale-tags", "no-split"),
   )
-  with_tool(() => {
-    expect run_command("key {arguments}")
-      == CommandResult { exit_code: 2, stderr: "heapquiz: this exercise doesn't test {name}\n" }
-  })
+  with_tool(() => expect_refused("key {arguments}", "this exercise doesn't test {name}"))
 }
 
 test "new tests what was asked for, and its code gives the same sheet" with scenarios {
@@ -123,21 +115,15 @@ test "a name that can't be tested is refused, with the reason" with scenarios {
       "no-split always hides no-padding, so no exercise tests them together",
     ),
   )
-  with_tool(() => {
-    expect run_command("{command} -t no-split -t {name}")
-      == CommandResult { exit_code: 2, stderr: "heapquiz: {message}\n" }
-  })
+  with_tool(() => expect_refused("{command} -t no-split -t {name}", message))
 }
+
+const bad_code = "that isn't an exercise's code; compare it with the sheet"
 
 test "a mistyped code is refused" with scenarios {
   command = each("show", "check", "key")
   typed = each("4503-4Q32-K8", "R450-34Q3-2GC", "{example_code}0")
-  with_tool(() => {
-    expect run_command("{command} {typed}") == CommandResult {
-      exit_code: 2,
-      stderr: "heapquiz: that isn't an exercise's code; compare it with the sheet\n",
-    }
-  })
+  with_tool(() => expect_refused("{command} {typed}", bad_code))
 }
 
 test "a first sheet's code is refused, with or without a stray 0" with scenarios {
@@ -145,12 +131,7 @@ test "a first sheet's code is refused, with or without a stray 0" with scenarios
   typed = each("6343-063X-D0", "6343-063X-D", "4503-4Q23-K8")
   answer = "00: 88 __ __ __ __ __ __ 88 88 __ __ 00 00 __ __ 88\n"
     + "10: 0C __ __ __ __ __ __ 00 00 __ __ 0C\n"
-  with_tool(() => {
-    expect run_command("{command} {typed}", input: answer) == CommandResult {
-      exit_code: 2,
-      stderr: "heapquiz: that isn't an exercise's code; compare it with the sheet\n",
-    }
-  })
+  with_tool(() => expect_refused("{command} {typed}", bad_code, input: answer))
 }
 
 test "check marks the wrong bytes, names the mistake and shows the working" with scenarios {
@@ -358,10 +339,7 @@ test "an answer that can't be read isn't marked, and doesn't give away the solut
     ("", "00: 88\n10: 8", "line 2: a byte is two hex digits, or __ if it doesn't change"),
     ("lost.txt", "", "\"lost.txt\": no such file or folder"),
   )
-  with_tool(() => {
-    expect run_command("check {example_code} {file}", input: input)
-      == CommandResult { exit_code: 2, stderr: "heapquiz: {message}\n" }
-  })
+  with_tool(() => expect_refused("check {example_code} {file}", message, input: input))
 }
 
 test "a right answer with spaces in place of its __ isn't marked as wrong" with scenarios {
@@ -370,12 +348,8 @@ test "a right answer with spaces in place of its __ isn't marked as wrong" with 
     00:  88                    88  88       00  00       88
     10:  0C                    00  00       0C
     """
-  with_tool(() => {
-    expect run_command("check {example_code}", input: answer) == CommandResult {
-      exit_code: 2,
-      stderr: "heapquiz: line 2: this has a wide gap; close it, or put __ for each byte in it\n",
-    }
-  })
+  message = "line 2: this has a wide gap; close it, or put __ for each byte in it"
+  with_tool(() => expect_answer_refused(answer, message))
 }
 
 test "a right answer is passed if its lines end with CR alone" with scenarios {
@@ -438,16 +412,6 @@ test "a student who has only the sheet is passed, or told of their own mistake" 
   })
 }
 
-// Checks that a whole sheet, in a file or on standard input, gets the feedback for its rows alone.
-fn expect_marked_as(code: Str, page: Str, rows: Str, exit_code: Int, verdict: Str) {
-  alone = run_command("check {code}", input: rows)
-  expect alone.exit_code == exit_code and alone.stdout.contains(verdict)
-  expect run_command("check {code}", input: page) == alone
-
-  scenarios.write_file("sheet.txt", "\u{FEFF}{page}")
-  expect run_command("check {code} sheet.txt") == alone
-}
-
 test "a whole sheet with the right rows is passed" with scenarios {
   with_tool(() => {
     expect_marked_as(example_code, right_sheet, right_rows, 0, "Right!")
@@ -494,10 +458,7 @@ test "a whole sheet that can't be read isn't marked" with scenarios {
     (right_sheet.replace("Which bytes", "# Which bytes"), no_question),
     (fill_in(example_sheet, dump.ruler), "the answer is empty; give rows such as 0C: 88 __ 00"),
   )
-  with_tool(() => {
-    expect run_command("check {example_code}", input: page)
-      == CommandResult { exit_code: 2, stderr: "heapquiz: {message}\n" }
-  })
+  with_tool(() => expect_answer_refused(page, message))
 }
 
 test "any sheet that's filled in gives the bytes that were typed" (recipe: Recipe, bytes: Image) {
@@ -513,10 +474,8 @@ test "a sheet isn't marked by another exercise's code, even if its rows are righ
     with scenarios {
   with_tool(() => {
     page = fill_in(run_command("show S412-1163-QAED").stdout, with_headings(right_rows))
-    expect run_command("check {example_code}", input: page) == CommandResult {
-      exit_code: 2,
-      stderr: "heapquiz: line 1: this sheet's code isn't the one that check was given; compare them\n",
-    }
+    message = "line 1: this sheet's code isn't the one that check was given; compare them"
+    expect_answer_refused(page, message)
   })
 }
 
@@ -527,11 +486,6 @@ test "no sheet is read as the answer to another exercise" (printed: Recipe, othe
     number: 1,
     problem: :other_sheet,
   }
-}
-
-fn expect_refused(page: Str, message: Str) {
-  expect run_command("check {example_code}", input: page)
-    == CommandResult { exit_code: 2, stderr: "heapquiz: {message}\n" }
 }
 
 const setup_advice = "answers go below the question, and notes after #"
@@ -554,7 +508,7 @@ test "a sheet isn't marked if its heap or calls were changed, or are another exe
     (other.replace(" S412-1163-QAED", ""), 27),
   )
   problem = "this differs from the exercise's starting heap and calls"
-  with_tool(() => expect_refused(page, "line {line_number}: {problem}; {setup_advice}"))
+  with_tool(() => expect_answer_refused(page, "line {line_number}: {problem}; {setup_advice}"))
 }
 
 test "a sheet with part of its heap or calls left out is told what's missing" with scenarios {
@@ -568,7 +522,7 @@ test "a sheet with part of its heap or calls left out is told what's missing" wi
   var lines = right_sheet.lines().map(line => "{line}")
   lines.remove(deleted - 1)
   message = "line {line_number}: {name} is missing above this; {setup_advice}"
-  with_tool(() => expect_refused(lines.join("\n"), message))
+  with_tool(() => expect_answer_refused(lines.join("\n"), message))
 }
 
 test "a sheet is still marked with no code on top, other spacing, notes and a shorter question"
@@ -674,19 +628,19 @@ test "a row at the end of the question or the closing line is refused, and so is
   )
   page = right_sheet.replace(printed, typed)
   problem = "this isn't as it was printed for this code; rows go on lines of their own"
-  with_tool(() => expect_refused(page, "line {line_number}: {problem}"))
+  with_tool(() => expect_answer_refused(page, "line {line_number}: {problem}"))
 }
 
 test "a wide gap is refused in a line of 16 cells that starts in the middle of a row"
     with scenarios {
   answer = "00: 88\n07: 88 88 __ __ 00 00 __ __ 88 0C                   00 00 __ __ 0C __\n"
   message = "line 2: this has a wide gap; close it, or put __ for each byte in it"
-  with_tool(() => expect_refused(answer, message))
+  with_tool(() => expect_answer_refused(answer, message))
 }
 
 test "a row with one __ deleted is refused, alone or in a sheet" with scenarios {
   rows = right_rows.replace("00:  88 __", "00:  88 ")
   (answer, line_number) = each((rows, 1), (fill_in(example_sheet, with_headings(rows)), 40))
   problem = "this is one cell short of a row; give all 16, and check that no __ was lost"
-  with_tool(() => expect_refused(answer, "line {line_number}: {problem}"))
+  with_tool(() => expect_answer_refused(answer, "line {line_number}: {problem}"))
 }
