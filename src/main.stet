@@ -15,7 +15,8 @@ import ./search
 import ./sheet
 import ./slips
 import ./solution
-import ./submission { BadLine, BadSetup, Submission }
+import ./submission { Submission }
+import ./unreadable { Unreadable }
 
 // Makes pencil-and-paper allocator exercises, and diagnoses wrong answers.
 type Command =
@@ -42,14 +43,15 @@ Command is cli.Cli
 NewOptions is cli.Cli { wanted as "-t --test MISTAKE" }
 KeyOptions is cli.Cli { wanted as "-t --test MISTAKE" }
 
-table Refusal    | message: LogLine {
-  bad_code       | "that isn't an exercise's code; compare it with the sheet"
-  empty_answer   | "the answer is empty; give rows such as 0C: 88 __ 00"
-  no_question    | "the sheet has no \"Which bytes end up different?\" line; put it above the rows"
-  search_gave_up | "the search found no exercise; try another seed"
-}
+type Refusal = bad_code | search_gave_up | not_tested(MistakeSet)
 
-type NotTested { made: MistakeSet }
+fn Refusal.message(self) -> Text {
+  match self {
+    :bad_code => "that isn't an exercise's code; compare it with the sheet"
+    :search_gave_up => "the search found no exercise; try another seed"
+    :not_tested(made) => "this exercise doesn't test {made.label()}"
+  }
+}
 
 fn read_names(typed: [Text]) -> List<MistakeSet> { typed.map(name => names.parse(name)) }
 
@@ -85,7 +87,7 @@ fn list_for_key(exercise: Exercise, named: [MistakeSet]) -> List<MistakeSet> {
   if named.is_empty() { return exercise.tested_mistakes() }
   listed = in_list_order(named)
   for made in listed {
-    if not exercise.tests(made) { fail NotTested { made } }
+    if not exercise.tests(made) { fail Refusal.not_tested(made) }
   }
 
   listed
@@ -100,8 +102,7 @@ fn read_answer(file: Path?, exercise: Exercise) -> Image {
 
   var answer = Submission(exercise)
   io.reader_or_stdin(file).each_line(line => answer.add_lines(line))
-  if answer.lacks_question() { fail Refusal.no_question }
-  answer.bytes() else fail Refusal.empty_answer
+  answer.finish()
 }
 
 // Prints the feedback, and returns the exit code.
@@ -144,18 +145,14 @@ fn main() -> u8 {
 
   command = cli.read<Command>("heapquiz") catch e { return cli.report(e) }
   exit_code = run(command) catch failure {
-    return match failure {
-      Refusal(refusal) => io.report(2, "heapquiz: {refusal.message}")
-      BadName(name) => io.report(2, "heapquiz: {system.unquoted_line(name.message())}")
-      NotTested(untested) => io.report(
-        2,
-        "heapquiz: this exercise doesn't test {system.unquoted_line(untested.made.label())}",
-      )
-      BadLine(line) => io.report(2, "heapquiz: line {line.number}: {line.problem.message}")
-      BadSetup(line) =>
-        io.report(2, "heapquiz: line {line.number}: {system.unquoted_line(line.message())}")
-      io.Error(error) => io.report(2, "heapquiz: {error}")
+    reason: LogLine = match failure {
+      Refusal(refusal) => system.unquoted_line(refusal.message())
+      BadName(name) => system.unquoted_line(name.message())
+      Unreadable(answer) => system.unquoted_line(answer.message())
+      io.Error(error) => "{error}"
     }
+
+    return io.report(2, "heapquiz: {reason}")
   }
 
   // The runtime only reports lost output if the exit code is 0. These are its code and its words.

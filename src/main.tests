@@ -393,7 +393,7 @@ test "any sheet gives all that its answer depends on, and its own code" (
 
   var answer = Submission(exercise)
   answer.add_lines(answer_from(page, made.members()))
-  expect answer.bytes() == exercise.answer(made)
+  expect answer.finish() == exercise.answer(made)
 }
 
 test "a student who has only the sheet is passed, or told of their own mistake" with scenarios {
@@ -467,7 +467,7 @@ test "any sheet that's filled in gives the bytes that were typed" (recipe: Recip
 
   var answer = Submission(exercise)
   answer.add_lines(fill_in(sheet.page(exercise), grid))
-  expect answer.bytes() == bytes
+  expect answer.finish() == bytes
 }
 
 test "a sheet isn't marked by another exercise's code, even if its rows are right for that one"
@@ -482,10 +482,7 @@ test "a sheet isn't marked by another exercise's code, even if its rows are righ
 test "no sheet is read as the answer to another exercise" (printed: Recipe, other: Recipe) {
   if printed.exercise() == other.exercise() { return }
   var answer = Submission(other.exercise())
-  expect answer.add_lines(sheet.page(printed.exercise())) fails BadLine {
-    number: 1,
-    problem: :other_sheet,
-  }
+  expect answer.add_lines(sheet.page(printed.exercise())) fails :bad_line(1, :other_sheet)
 }
 
 const setup_advice = "answers go below the question, and notes after #"

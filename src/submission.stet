@@ -7,36 +7,10 @@ import ./exercise { Exercise }
 import ./heap { Image, heap_size }
 import ./setup
 import ./sheet
+import ./unreadable { Problem, Unreadable }
 
 // Besides LF, an editor may end a line with any of these, and a comment has to stop there.
 const other_line_breaks: [Str] = ["\r\n", "\r", "\u{B}", "\u{C}", "\u{85}", "\u{2028}", "\u{2029}"]
-
-pub table Problem | message: LogLine {
-  no_address      | "expected two hex digits and a colon first, as in 0C: 88"
-  bad_byte        | "a byte is two hex digits, or __ if it doesn't change"
-  no_bytes        | "expected a byte after the colon"
-  wide_gap        | "this has a wide gap; close it, or put __ for each byte in it"
-  one_cell_short  | "this is one cell short of a row; give all 16, and check that no __ was lost"
-  past_end        | "this goes past the end of the heap"
-  given_twice     | "this covers an address that an earlier line did"
-  other_sheet     | "this sheet's code isn't the one that check was given; compare them"
-  not_printed     | "this isn't as it was printed for this code; rows go on lines of their own"
-}
-
-pub data BadLine { number: Int, problem: Problem }
-
-// The heap and calls above a sheet's question go wrong at this line, or lack one just above it.
-pub data BadSetup { number: Int, missing: Text? }
-
-pub fn BadSetup.message(self) -> Text {
-  fault = match @missing {
-    some(line) if line.has(':') => "the starting heap's row {line.cut(':').0} is missing above this"
-    some(call) => "{call} is missing above this"
-    none => "this differs from the exercise's starting heap and calls"
-  }
-
-  "{fault}; answers go below the question, and notes after #"
-}
 
 // A line above the question that begins like a row or a call. Its text has no spacing.
 data SetupLine { number: Int, text: Text }
@@ -137,7 +111,15 @@ fn Submission.check_setup(self) {
   calls = @exercise.operations.map(sheet.call_text)
   difference = setup.compare(@setup_lines.map(line => line.text), rows, calls) else return
   number = @setup_lines.get(difference.at)?.number else @line_count
-  fail BadSetup { number, missing: difference.missing }
+  problem: Problem = match difference.missing {
+    some(line) => match rows.find(line) {
+      some(index) => :missing_row(u8(index * dump.row_size))
+      none => :missing_call(line)
+    }
+    none => :changed_setup
+  }
+
+  fail Unreadable.bad_line(number, problem)
 }
 
 // The line may be cut short, but anything else on it could be part of the answer.
@@ -169,7 +151,7 @@ fn Submission.add_line(edit self, line: [u8]) {
   @line_count += 1
   content = line.cut('#').0.trim()
   if content.is_empty() { return }
-  @add_content(content) catch Problem(problem) { fail BadLine { number: @line_count, problem } }
+  @add_content(content) catch Problem(problem) { fail Unreadable.bad_line(@line_count, problem) }
 }
 
 // Adds whole lines, given without the last one's line break.
@@ -179,9 +161,11 @@ pub fn Submission.add_lines(edit self, text: [u8]) {
   for line in lines.split('\n') { @add_line(line) }
 }
 
-pub fn Submission.lacks_question(self) -> Bool { @section is :sheet_text }
+// Returns the bytes that the answer gives, once all of its lines have been added.
+pub fn Submission.finish(self) -> Image {
+  if @section is :sheet_text { fail Unreadable.no_question }
 
-// Returns none if no row was given, since an empty file isn't a claim that nothing changes.
-pub fn Submission.bytes(self) -> Image? {
-  if @is_covered.has(true) { @image } else { none }
+  // An empty file isn't a claim that nothing changes.
+  if not @is_covered.has(true) { fail Unreadable.no_rows }
+  @image
 }

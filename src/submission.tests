@@ -4,10 +4,10 @@ import ./samples { Recipe, example, example_code, example_sheet, fill_in }
 const sevens: Image = [7; heap_size]
 const line_breaks: [Str] = ["\n", "\r\n", "\r", "\u{B}", "\u{C}", "\u{85}", "\u{2028}", "\u{2029}"]
 
-fn parse(text: Str) -> Image? {
+fn parse(text: Str) -> Image {
   var submission = Submission { exercise: example(), image: sevens }
   for line in text.lines() { submission.add_lines(line) }
-  submission.bytes()
+  submission.finish()
 }
 
 test "a whole dump reads back the same" (bytes: Image) { expect parse(dump.rows(bytes)) == bytes }
@@ -36,7 +36,7 @@ test "bytes that are blank or left out don't change" {
 }
 
 test "an answer with no rows isn't one" {
-  expect parse(each("", " \n", "# Ada", dump.ruler)) is none
+  expect parse(each("", " \n", "# Ada", dump.ruler)) fails :no_rows
 }
 
 test "a line that can't be read is refused by its number" {
@@ -55,7 +55,7 @@ test "a line that can't be read is refused by its number" {
     ("00: 84", Problem.given_twice),
     ("01: 00", Problem.given_twice),
   )
-  expect parse("00: 88 __\n\n{line}") fails BadLine { number: 3, problem }
+  expect parse("00: 88 __\n\n{line}") fails :bad_line(3, problem)
 }
 
 type RowStart = Int where 0 <= it <= 50
@@ -72,7 +72,7 @@ test "rows in any order set just their own bytes, unless one overlaps or runs ov
       at = start + offset
       if at >= 48 or covered.has(at) {
         problem = if at >= 48 { Problem.past_end } else { Problem.given_twice }
-        expect parse(text) fails BadLine { number: index + 1, problem }
+        expect parse(text) fails :bad_line(index + 1, problem)
         return
       }
 
@@ -118,7 +118,7 @@ test "a byte is read in its own column, or refused if an empty cell comes before
 ) {
   text = row_with_empty_cells(earlier + [some(last), none], has_tabs)
   if earlier.has(none) or earlier.size == 14 {  // 15 cells are one short of a row.
-    expect parse(text) fails BadLine { number: 1, .. }
+    expect parse(text) fails :bad_line(1, _)
   } else {
     var expected = sevens
     for at, cell in earlier + [some(last)] { expected[at] = cell else panic("it's filled in") }
@@ -131,7 +131,7 @@ test "each line counts, whichever of Unicode's line breaks ends it" (bytes: Imag
   ending = "{each("", " # a comment")}{line_break}"
   text = dump.rows(bytes).replace("\n", ending)
   expect parse(text) == bytes
-  expect parse("{text}{ending}88") fails BadLine { number: 5, problem: :no_address }
+  expect parse("{text}{ending}88") fails :bad_line(5, :no_address)
 }
 
 test "a whole sheet gives just the rows below its question" (bytes: Image) {
@@ -146,33 +146,30 @@ test "a whole sheet can have comments, blank lines and spaces anywhere, and any 
   page =
     "\n{fill_in(example_sheet, dump.rows(bytes))}".replace("\n", between).replace("\n", line_break)
   expect parse(page) == bytes
-  expect parse("{page}88") fails BadLine { number: 91, problem: :no_address }
+  expect parse("{page}88") fails :bad_line(91, :no_address)
 }
 
 test "a sheet's rows go on below its closing line" {
   expect parse("{fill_in(example_sheet, "00: 88")}17: 08") == parse("00: 88\n17: 08")
-  expect parse("{example_sheet}17: 08") fails BadLine { number: 45, problem: :given_twice }
+  expect parse("{example_sheet}17: 08") fails :bad_line(45, :given_twice)
 }
 
 test "a second sheet in the file is refused" {
-  expect parse(example_sheet.repeat(2)) fails BadLine { number: 45, problem: :no_address }
+  expect parse(example_sheet.repeat(2)) fails :bad_line(45, :no_address)
 }
 
 test "a sheet's text is refused in an answer that doesn't begin with its title" {
   first = each("00: 88", dump.ruler)
   second =
     each("HEAP EXERCISE {example_code}", "Which bytes end up different?", "To have it marked")
-  expect parse("{first}\n{second}\n17: 08") fails BadLine { number: 2, problem: :no_address }
-  expect parse("{each("Ada", "heap exercise")}\n{example_sheet}") fails BadLine { number: 1, .. }
+  expect parse("{first}\n{second}\n17: 08") fails :bad_line(2, :no_address)
+  expect parse("{each("Ada", "heap exercise")}\n{example_sheet}") fails :bad_line(1, :no_address)
 }
 
 test "a line that can't be read in a sheet has the same problem as it has alone" {
   line = each("04 88", "04:", "04: 8 C", "04: 84   84", "30: 00", "00: 84", "Thanks!")
-  _ = parse("00: 88\n{line}") catch BadLine(alone) {
-    expect parse(fill_in(example_sheet, "00: 88\n{line}")) fails BadLine {
-      number: 40,
-      problem: alone.problem,
-    }
+  _ = parse("00: 88\n{line}") catch :bad_line(_, alone) {
+    expect parse(fill_in(example_sheet, "00: 88\n{line}")) fails :bad_line(40, alone)
 
     return
   }
@@ -192,11 +189,8 @@ test "a sheet's code can be spelled in any way, have words after it, or be delet
 test "a sheet is refused if its code is another exercise's, or isn't one" {
   code = each("S412-1163-QAED", "R450-34Q2-3G", "R450-34Q2-3GC0", "6343-063X-D0", "é")
   page = sheet_titled(" {code}")
-  expect parse("# Ada\n{page}") fails BadLine { number: 2, problem: :other_sheet }
-  expect parse("HEAP EXERCISE {example_code}\n{page}") fails BadLine {
-    number: 2,
-    problem: :other_sheet,
-  }
+  expect parse("# Ada\n{page}") fails :bad_line(2, :other_sheet)
+  expect parse("HEAP EXERCISE {example_code}\n{page}") fails :bad_line(2, :other_sheet)
 }
 
 test "the question and the closing line may be cut short, but nothing typed on them is dropped" (
@@ -219,9 +213,9 @@ test "the question and the closing line may be cut short, but nothing typed on t
   filled = page.replace("{beginning}{rest}", line)
   if rest.replace(" ", "").starts_with(ending.replace(" ", "")) {
     submission.add_lines(filled)
-    expect submission.bytes() == recipe.exercise().start.bytes
+    expect submission.finish() == recipe.exercise().start.bytes
   } else {
-    expect submission.add_lines(filled) fails BadLine { number: index + 1, .. }
+    expect submission.add_lines(filled) fails :bad_line(index + 1, :not_printed)
   }
 }
 
@@ -240,7 +234,7 @@ test "a line of any length at any address is read in place, unless its bytes may
       gives_whole_rows = start is 0x00 | 0x10 | 0x20 and last is 0x0F | 0x1F | 0x2F
       lacks_one_cell = (start, last) is (0x00, 0x0E) | (0x10, 0x1E) | (0x20, 0x2E)
       if lacks_one_cell or (is_wide and not gives_whole_rows) {
-        expect parse(line) fails BadLine { number: 1, .. }
+        expect parse(line) fails :bad_line(1, _)
       } else {
         expect parse(line) == expected
       }
@@ -253,6 +247,9 @@ test "any grid that loses one cell is refused, alone or in a sheet" (bytes: Imag
   index = 1 + lost / 16
   column = 9 + lost % 16 * 3 + lost % 16 / 4
   lines[index] = lines[index][..column - each(0, 1)] + lines[index][column + 2..]
-  expect parse(lines.join("\n")) fails BadLine { number: 1 + index, .. }
-  expect parse(fill_in(example_sheet, lines.join("\n"))) fails BadLine { number: 39 + index, .. }
+  expect parse(lines.join("\n")) fails :bad_line(1 + index, :one_cell_short)
+  expect parse(fill_in(example_sheet, lines.join("\n"))) fails :bad_line(
+    39 + index,
+    :one_cell_short,
+  )
 }
