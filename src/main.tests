@@ -342,16 +342,6 @@ test "an answer that can't be read isn't marked, and doesn't give away the solut
   with_tool(() => expect_refused("check {example_code} {file}", message, input: input))
 }
 
-test "a right answer with spaces in place of its __ isn't marked as wrong" with scenarios {
-  answer = """
-         +0 +1 +2 +3  +4 +5 +6 +7  +8 +9 +A +B  +C +D +E +F
-    00:  88                    88  88       00  00       88
-    10:  0C                    00  00       0C
-    """
-  message = "line 2: this has a wide gap; close it, or put __ for each byte in it"
-  with_tool(() => expect_answer_refused(answer, message))
-}
-
 test "a right answer is passed if its lines end with CR alone" with scenarios {
   answer = "00: 88 __ __ __ __ __ __ 88 88 __ __ 00 00 __ __ 88 # two blocks\r"
     + "10: 0C __ __ __ __ __ __ 00 00 __ __ 0C\r"
@@ -626,18 +616,4 @@ test "a row at the end of the question or the closing line is refused, and so is
   page = right_sheet.replace(printed, typed)
   problem = "this isn't as it was printed for this code; rows go on lines of their own"
   with_tool(() => expect_answer_refused(page, "line {line_number}: {problem}"))
-}
-
-test "a wide gap is refused in a line of 16 cells that starts in the middle of a row"
-    with scenarios {
-  answer = "00: 88\n07: 88 88 __ __ 00 00 __ __ 88 0C                   00 00 __ __ 0C __\n"
-  message = "line 2: this has a wide gap; close it, or put __ for each byte in it"
-  with_tool(() => expect_answer_refused(answer, message))
-}
-
-test "a row with one __ deleted is refused, alone or in a sheet" with scenarios {
-  rows = right_rows.replace("00:  88 __", "00:  88 ")
-  (answer, line_number) = each((rows, 1), (fill_in(example_sheet, with_headings(rows)), 40))
-  problem = "this is one cell short of a row; give all 16, and check that no __ was lost"
-  with_tool(() => expect_answer_refused(answer, "line {line_number}: {problem}"))
 }

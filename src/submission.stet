@@ -1,12 +1,12 @@
-// Reads a student's answer. Each line is an address, a colon, and the bytes from there on, so an
-// answer can be the sheet's rows, a whole dump, or just the changes. They may come alone, or in the
-// sheet itself.
+// Walks through what a student hands in, which is an answer's rows, alone or in the sheet itself.
 import ./codes
 import ./dump
 import ./exercise { Exercise }
 import ./heap { Image, heap_size }
+import ./rows { Rows, split_row }
 import ./setup
 import ./sheet
+import ./spacing { without_unicode_spaces }
 import ./unreadable { Problem, Unreadable }
 
 // Besides LF, an editor may end a line with any of these, and a comment has to stop there.
@@ -24,54 +24,14 @@ type Section =
 
 pub type Submission {
   exercise: Exercise,
-  image: Image,
-  is_covered: [Bool; heap_size] = [false; heap_size],
+  rows: Rows,
   line_count: Int = 0,
   section: Section = :top,
   setup_lines: List<SetupLine> = [],
 }
 
-// Any byte that the answer doesn't give keeps its value at the exercise's start.
 pub fn Submission.new(exercise: Exercise) -> Submission {
-  Submission { exercise, image: exercise.start.bytes }
-}
-
-fn parse_byte(word: [u8]) -> u8? {
-  digits = word.strip_prefix("0x") else word.strip_prefix("0X") else word
-  if digits.size == 2 { u8.of(try digits.parse_digits(16)) } else { none }
-}
-
-// Refuses a line whose bytes may not be at the addresses that the student meant.
-fn check_alignment(start: u8, cells: [u8]) {
-  count = cells.words().count()
-  starts_row = start < heap_size and start % dump.row_size == 0
-
-  // Deleting one __ from the grid shifts the rest of its row.
-  if starts_row and count == dump.row_size - 1 { fail Problem.one_cell_short }
-
-  // A gap that's wider than the sheet's two spaces, or than one tab, may stand for bytes that don't
-  // change. Whole rows have no room for any, so they can be spaced in any way.
-  gives_whole_rows = starts_row and count % dump.row_size == 0
-  if not gives_whole_rows and cells.replace("\t", "  ").contains("   ") { fail Problem.wide_gap }
-}
-
-fn without_spacing(text: [u8]) -> List<u8> { text.replace(" ", "").replace("\t", "") }
-
-fn Submission.add_row(edit self, row: [u8]) {
-  if without_spacing(row) == without_spacing(dump.ruler) { return }
-  (address, some(cells)) = row.cut(':') else fail Problem.no_address
-  start = parse_byte(address.trim()) else fail Problem.no_address
-  if cells.is_empty() { fail Problem.no_bytes }
-  check_alignment(start, cells)
-
-  var at = Int(start)
-  for cell in cells.words() {
-    if at >= heap_size { fail Problem.past_end }
-    if @is_covered[at] { fail Problem.given_twice }
-    if cell != dump.blank.bytes { @image[at] = parse_byte(cell) else fail Problem.bad_byte }
-    @is_covered[at] = true
-    at += 1
-  }
+  Submission { exercise, rows: Rows(exercise.start.bytes) }
 }
 
 // A sheet is only marked against its own exercise. Its code may have been deleted.
@@ -80,18 +40,8 @@ fn Submission.check_title(self, after_title: [u8]) {
   if codes.decode(code.utf8_lossy()) != @exercise { fail Problem.other_sheet }
 }
 
-// Takes out every kind of space, since mail may turn a sheet's into no-break ones.
-fn squeeze(line: [u8]) -> Text {
-  var text = ""
-  for character in line.utf8_lossy().chars {
-    if not character.is_space() { text.push_char(character) }
-  }
-
-  text
-}
-
 fn begins_like_row_or_call(text: Str) -> Bool {
-  if text.cut(':') is (address, some(_)) and parse_byte(address) is not none { return true }
+  if split_row(text) is not none { return true }
   text.cut('(') is (name, some(_)) and name.lower_ascii() is "malloc" | "free"
 }
 
@@ -100,14 +50,14 @@ fn Submission.add_sheet_text(edit self, content: [u8]) {
 
   // One line too many is enough to refuse the sheet, so a huge file needn't be kept.
   if @setup_lines.size > heap_size / dump.row_size + @exercise.operations.size { return }
-  text = squeeze(content)
+  text = without_unicode_spaces(content)
   if begins_like_row_or_call(text) { @setup_lines.push(SetupLine { number: @line_count, text }) }
 }
 
 // This waits for the question, so that a sheet without one is told that, and not that its answer's
 // rows are extra.
 fn Submission.check_setup(self) {
-  rows = dump.rows(@exercise.start.bytes).lines()[1..].map(row => squeeze(row))
+  rows = dump.rows(@exercise.start.bytes).lines()[1..].map(row => without_unicode_spaces(row))
   calls = @exercise.operations.map(sheet.call_text)
   difference = setup.compare(@setup_lines.map(line => line.text), rows, calls) else return
   number = @setup_lines.get(difference.at)?.number else @line_count
@@ -124,7 +74,8 @@ fn Submission.check_setup(self) {
 
 // The line may be cut short, but anything else on it could be part of the answer.
 fn check_printed(content: [u8], printed: Str) {
-  if not squeeze(printed).starts_with(squeeze(content)) { fail Problem.not_printed }
+  typed = without_unicode_spaces(content)
+  if not without_unicode_spaces(printed).starts_with(typed) { fail Problem.not_printed }
 }
 
 // Takes a line that isn't blank, without its comment or the spaces around it.
@@ -143,7 +94,7 @@ fn Submission.add_content(edit self, content: [u8]) {
     :sheet_rows if content.starts_with(sheet.closing) => {
       check_printed(content, sheet.closing_line(codes.encode(@exercise)))
     }
-    else => @add_row(content)
+    else => @rows.add(content)
   }
 }
 
@@ -164,8 +115,5 @@ pub fn Submission.add_lines(edit self, text: [u8]) {
 // Returns the bytes that the answer gives, once all of its lines have been added.
 pub fn Submission.finish(self) -> Image {
   if @section is :sheet_text { fail Unreadable.no_question }
-
-  // An empty file isn't a claim that nothing changes.
-  if not @is_covered.has(true) { fail Unreadable.no_rows }
-  @image
+  @rows.bytes()
 }
