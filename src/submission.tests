@@ -1,5 +1,7 @@
 import ./rows { RowStart }
 import ./samples { Recipe, example, example_code, example_sheet, fill_in }
+import ./dump
+import ./heap { heap_size }
 
 pub const sevens: Image = [7; heap_size]
 const line_breaks: [Str] = ["\n", "\r\n", "\r", "\u{B}", "\u{C}", "\u{85}", "\u{2028}", "\u{2029}"]
