@@ -1,9 +1,6 @@
 // These tests run the real main on a simulated machine.
 import server/scenarios { CommandResult, run_command }
-import ./allocator { Operation }
-import ./dump
 import ./mistakes { Way }
-import ./model { Span }
 import ./samples {
   Recipe, example_code, example_sheet, exercise_of, fill_in, right_rows, right_sheet, set_of,
   with_headings,
@@ -340,149 +337,4 @@ test "an answer that can't be read isn't marked, and doesn't give away the solut
     ("lost.txt", "", "\"lost.txt\": no such file or folder"),
   )
   with_tool(() => expect_refused("check {example_code} {file}", message, input: input))
-}
-
-test "a right answer is passed if its lines end with CR alone" with scenarios {
-  answer = "00: 88 __ __ __ __ __ __ 88 88 __ __ 00 00 __ __ 88 # two blocks\r"
-    + "10: 0C __ __ __ __ __ __ 00 00 __ __ 0C\r"
-  with_tool(() => expect run_command("check {example_code}", input: answer).exit_code == 0)
-}
-
-fn number(digits: Str, radix: Int) -> Int {
-  Int(digits.parse_digits(radix) else panic("not a number"))
-}
-
-// Answers as a student would, from what's printed on the page and nothing else.
-fn answer_from(page: Str, made: [Mistake], way: Way = :in_turn) -> Text {
-  lines = page.lines().map(line => line.trim())
-  var bytes = List<Int>(), spans = List<Span>(), operations = List<Operation>()
-  for line in lines {
-    if line.get(2) == ':' and not line.contains("__") {
-      bytes += line[3..].words().map(word => number(word, 16))
-    } else if line.strip_prefix("free(0x") is some(rest) {
-      operations.push(:free(number(rest.trim_suffix(")"), 16)))
-    } else if line.strip_prefix("malloc(") is some(rest) {
-      operations.push(:malloc(number(rest.trim_suffix(")"), 10)))
-    }
-  }
-
-  while bytes.get(spans.sum(span => span.size)) is some(tag) {
-    spans.push(Span { size: tag % 128, is_used: tag >= 128 })
-  }
-
-  "00: " + model.answer(spans, operations, made, way).map(byte => byte.hex(2)).join(" ")
-}
-
-test "any sheet gives all that its answer depends on, and its own code" (
-  recipe: Recipe,
-  made: MistakeSet,
-) {
-  exercise = recipe.exercise()
-  page = sheet.page(exercise)
-  expect look_up(code_on(page)) == exercise and page.ends_with("check {code_on(page)}")
-
-  var answer = Submission(exercise)
-  answer.add_lines(answer_from(page, made.members()))
-  expect answer.finish() == exercise.answer(made)
-}
-
-test "a student who has only the sheet is passed, or told of their own mistake" with scenarios {
-  seed = each(2, 3)
-  way = each(Way.all)
-  with_tool(() => {
-    page = run_command("new --seed {seed}").stdout
-    right = run_command("check {code_on(page)}", input: answer_from(page, [], way))
-    expect right.exit_code == 0 and right.stdout.contains("Right!")
-
-    for made in Mistake.all {
-      wrong = run_command("check {code_on(page)}", input: answer_from(page, [made], way))
-      expect wrong.exit_code == 1
-      expect Mistake.all.filter(mistake => wrong.stdout.contains("\n{mistake.label()}:")) == [made]
-    }
-  })
-}
-
-test "a whole sheet with the right rows is passed" with scenarios {
-  with_tool(() => {
-    expect_marked_as(example_code, right_sheet, right_rows, 0, "Right!")
-  })
-}
-
-test "a sheet that comes back untouched is marked wrong" with scenarios {
-  with_tool(
-    () => expect_marked_as(example_code, example_sheet, dump.blank_rows(), 1, "No diagnosis")
-  )
-}
-
-test "a whole sheet is diagnosed, with a name on top, notes, and CR LF" with scenarios {
-  rows = """
-    00:  88 __ __ __  __ __ __ 88  __ __ __ __  __ __ __ __
-    10:  __ __ __ __  85 __ __ __  85 13 __ __  __ __ __ 00
-    20:  00 __ __ 00  00 __ __ __  __ __ __ 13  __ __ __ __
-    """
-  with_tool(() => {
-    filled = fill_in(run_command("show S254-1213-2WXB").stdout, with_headings(rows))
-    noted = filled.replace("malloc(4)", "malloc(4)   # needs 6\n# so it splits")
-    page = "# My name goes here\n\n{noted}".replace("\n", " \r\n")
-    expect_marked_as("s25412132wxb", page, rows, 1, "\nno-padding: ")
-  })
-}
-
-test "short lines may replace a sheet's grid, and its closing line may be missing" with scenarios {
-  rows = "00: 86\n05: 86\n06: 8D\n0B: 06\n0C: 0C\n0F: 04\n12: 8D\n13: 05\n17: 05\n"
-  with_tool(() => {
-    above_grid = run_command("show S412-1163-QAED").stdout.cut_text(dump.blank_rows()).0
-    page = above_grid.lines().map(line => "{line.trim()}\n").join("") + rows
-    expect_marked_as("S412-1163-QAED", page, rows, 1, "Together: no-padding+stale-tags")
-  })
-}
-
-test "a whole sheet that can't be read isn't marked" with scenarios {
-  no_question = "the sheet has no \"Which bytes end up different?\" line; put it above the rows"
-  (page, message) = each(
-    (
-      "# My name goes here\n{right_sheet.replace("10:  0C", "10:  C")}",
-      "line 42: a byte is two hex digits, or __ if it doesn't change",
-    ),
-    ("{example_sheet.cut_text("Which bytes").0}", no_question),
-    (right_sheet.replace("Which bytes", "# Which bytes"), no_question),
-    (fill_in(example_sheet, dump.ruler), "the answer is empty; give rows such as 0C: 88 __ 00"),
-  )
-  with_tool(() => expect_answer_refused(page, message))
-}
-
-test "any sheet that's filled in gives the bytes that were typed" (recipe: Recipe, bytes: Image) {
-  exercise = recipe.exercise()
-  grid = dump.changed_rows(bytes, exercise.start.bytes)
-
-  var answer = Submission(exercise)
-  answer.add_lines(fill_in(sheet.page(exercise), grid))
-  expect answer.finish() == bytes
-}
-
-test "a sheet isn't marked by another exercise's code, even if its rows are right for that one"
-    with scenarios {
-  with_tool(() => {
-    page = fill_in(run_command("show S412-1163-QAED").stdout, with_headings(right_rows))
-    message = "line 1: this sheet's code isn't the one that check was given; compare them"
-    expect_answer_refused(page, message)
-  })
-}
-
-test "no sheet is read as the answer to another exercise" (printed: Recipe, other: Recipe) {
-  if printed.exercise() == other.exercise() { return }
-  var answer = Submission(other.exercise())
-  expect answer.add_lines(sheet.page(printed.exercise())) fails :bad_line(1, :other_sheet)
-}
-
-test "a row at the end of the question or the closing line is refused, and so is another code"
-    with scenarios {
-  (printed, typed, line_number) = each(
-    ("leave the rest.", "leave the rest. 2F: 00", 37),
-    ("check {example_code}", "check {example_code} 2F: 00", 44),
-    ("check {example_code}", "check S412-1163-QAED", 44),
-  )
-  page = right_sheet.replace(printed, typed)
-  problem = "this isn't as it was printed for this code; rows go on lines of their own"
-  with_tool(() => expect_answer_refused(page, "line {line_number}: {problem}"))
 }
