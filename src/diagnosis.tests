@@ -1,6 +1,8 @@
+import server/scenarios { run_command }
 import ./heap { Address, Heap }
 import ./model
-import ./samples { Recipe, layout, sample, set_of, spans_of }
+import ./samples { Recipe, example_code, layout, sample, set_of, spans_of }
+import ./tool { with_tool }
 
 fn verdict_on(answer: Str) -> Verdict {
   diagnose(sample("u8 f8 u32", [:free(1), :malloc(5)]), Heap(layout(answer)).bytes)
@@ -71,4 +73,40 @@ test "a combination's bytes are blamed on the fewest mistakes that give them" (
   way: Way,
 ) {
   expect_model_verdict(recipe.exercise(), made, way, none)
+}
+
+const stale_tags_diagnosis = """
+  Diagnosis: an allocator with this mistake gives exactly your bytes.
+
+  stale-tags: leaves the old tags inside a merged block
+  """
+
+test "stale tags are diagnosed whether three blocks are merged in one go or in turn"
+    with scenarios {
+  freed_header = each("0C", "10")
+  answer = """
+    00: 88 __ __ __  __ __ __ 88  88 __ __ __  {freed_header} __ __ 88
+    10: 0C __ __ __  __ __ __ 0C  __ __ __ 0C  __ __ __ __
+    """
+  with_tool(() => {
+    marked = run_command("check {example_code}", input: answer)
+    expect marked.exit_code == 1 and marked.stdout.contains(stale_tags_diagnosis)
+    expect marked.stdout.contains("That first matters at step 1, free(0x0D).\n  Rule 8: ")
+  })
+}
+
+test "a student who changes ways between two frees gets no diagnosis" with scenarios {
+  (second_header, verdict) = each(
+    ("04", stale_tags_diagnosis),
+    ("10", "No diagnosis: no known mistake or combination gives exactly your bytes.\n"),
+  )
+  answer = """
+    00: 10 __ __ __  08 __ __ __  __ __ __ 08  __ __ __ 10
+    10: __ __ __ __  __ __ __ __  18 __ __ __  __ __ __ __
+    20: {second_header} __ __ 04  __ __ __ __  __ __ __ __  __ __ __ 18
+    """
+  with_tool(() => {
+    marked = run_command("check S030-3214-NW9N", input: answer)
+    expect marked.exit_code == 1 and marked.stdout.contains(verdict)
+  })
 }

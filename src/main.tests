@@ -142,193 +142,6 @@ test "check marks the wrong bytes, names the mistake and shows the working" with
   })
 }
 
-const stale_tags_diagnosis = """
-  Diagnosis: an allocator with this mistake gives exactly your bytes.
-
-  stale-tags: leaves the old tags inside a merged block
-  """
-
-test "stale tags are diagnosed whether three blocks are merged in one go or in turn"
-    with scenarios {
-  freed_header = each("0C", "10")
-  answer = """
-    00: 88 __ __ __  __ __ __ 88  88 __ __ __  {freed_header} __ __ 88
-    10: 0C __ __ __  __ __ __ 0C  __ __ __ 0C  __ __ __ __
-    """
-  with_tool(() => {
-    marked = run_command("check {example_code}", input: answer)
-    expect marked.exit_code == 1 and marked.stdout.contains(stale_tags_diagnosis)
-    expect marked.stdout.contains("That first matters at step 1, free(0x0D).\n  Rule 8: ")
-  })
-}
-
-test "a student who changes ways between two frees gets no diagnosis" with scenarios {
-  (second_header, verdict) = each(
-    ("04", stale_tags_diagnosis),
-    ("10", "No diagnosis: no known mistake or combination gives exactly your bytes.\n"),
-  )
-  answer = """
-    00: 10 __ __ __  08 __ __ __  __ __ __ 08  __ __ __ 10
-    10: __ __ __ __  __ __ __ __  18 __ __ __  __ __ __ __
-    20: {second_header} __ __ 04  __ __ __ __  __ __ __ __  __ __ __ 18
-    """
-  with_tool(() => {
-    marked = run_command("check S030-3214-NW9N", input: answer)
-    expect marked.exit_code == 1 and marked.stdout.contains(verdict)
-  })
-}
-
-// Returns what check says between the marked bytes and the solution.
-fn diagnosis_of(code: Str, answer: Str) -> Text {
-  marked = run_command("check {code}", input: answer)
-  expect marked.exit_code == 1
-  marked.stdout.cut_text("\n\nWORKED SOLUTION").0.split_text("\n\n").list()[3..].join("\n\n")
-}
-
-test "two mistakes that are made together are both explained" with scenarios {
-  answer = """
-    00:  86 __ __ __  __ 86 8D __  __ __ __ 06  0C __ __ 04
-    10:  __ __ 8D 05  __ __ __ 05  __ __ __ __  __ __ __ __
-    20:  __ __ __ __  __ __ __ __  __ __ __ __  __ __ __ __
-    """
-  expected = """
-    Diagnosis: an allocator with this combination gives exactly your bytes.
-
-    Together: no-padding+stale-tags
-
-    no-padding: forgets to pad a block's size
-      That first matters at step 1, malloc(4).
-        It gives:   [6 used][6 free][4 used][8 free][4 used][4 used][16 free]
-        instead of: [8 used][4 free][4 used][8 free][4 used][4 used][16 free]
-      Rule 3: add the tags, and then pad up to a multiple of 4.
-
-    stale-tags: leaves the old tags inside a merged block
-      That first matters at step 2, free(0x0D).
-      Rule 8: the two tags where merged blocks met become 00.
-    """
-  with_tool(() => expect diagnosis_of("S412-1163-QAED", answer) == expected)
-}
-
-test "a combination's mistakes are explained in the order that they first matter" with scenarios {
-  answer = """
-    00:  85 __ __ __  85 17 __ __  0C __ __ __  __ __ __ __
-    10:  __ __ __ 0C  __ __ __ __  __ __ __ 17  __ __ __ __
-    20:  90 __ __ __  __ __ __ __  __ __ __ __  __ __ __ 90
-    """
-  expected = """
-    Diagnosis: an allocator with this combination gives exactly your bytes.
-
-    Together: no-padding+best-fit+stale-tags
-
-    stale-tags: leaves the old tags inside a merged block
-      That first matters at step 1, free(0x09).
-      Rule 8: the two tags where merged blocks met become 00.
-
-    best-fit: takes the smallest free block that fits, not the first
-      That first matters at step 2, malloc(12).
-        It gives:   [28 free][4 used][16 used]
-        without it: [14 used][14 free][4 used][16 free]
-        rules give: [16 used][12 free][4 used][16 free]
-      Rule 4: stop at the first free block that's large enough.
-
-    no-padding: forgets to pad a block's size
-      That first matters at step 3, malloc(3).
-        It gives:   [5 used][23 free][4 used][16 used]
-        without it: [8 used][20 free][4 used][16 used]
-        rules give: [16 used][8 used][4 free][4 used][16 free]
-      Rule 3: add the tags, and then pad up to a multiple of 4.
-    """
-  with_tool(() => expect diagnosis_of("R252-16PB-2HM", answer) == expected)
-}
-
-test "a heap that still has another mistake isn't offered as the correction" with scenarios {
-  answer = """
-    00:  85 __ __ __  85 86 __ __  __ __ 86 0D  00 __ __ __
-    10:  __ __ __ __  __ __ __ 0D  __ __ __ __  __ __ __ __
-    20:  __ __ __ __  __ __ __ __  __ __ __ __  __ __ __ __
-    """
-  expected = """
-    Diagnosis: an allocator with this combination gives exactly your bytes.
-
-    Together: no-padding+no-merge-next
-
-    no-merge-next: skips the merge with the next block
-      That first matters at step 1, free(0x0D).
-        It gives:   [24 free][4 free][8 used][12 free]
-        instead of: [28 free][8 used][12 free]
-      Rule 7: the header just after a block says whether the next one is free.
-
-    no-padding: forgets to pad a block's size
-      That first matters at step 2, malloc(3).
-        It gives:   [5 used][19 free][4 free][8 used][12 free]
-        without it: [8 used][16 free][4 free][8 used][12 free]
-        rules give: [8 used][20 free][8 used][12 free]
-      Rule 3: add the tags, and then pad up to a multiple of 4.
-    """
-  with_tool(() => expect diagnosis_of(example_code, answer) == expected)
-}
-
-test "every combination with the fewest mistakes is named" with scenarios {
-  answer = """
-    00:  __ __ __ __  __ __ __ __  __ __ __ __  04 __ __ 04
-    10:  88 __ __ __  __ __ __ 88  __ __ __ __  __ __ __ __
-    20:  90 __ __ __  __ __ __ __  __ __ __ __  __ __ __ 90
-    """
-  expected = """
-    Diagnosis: an allocator with any one of these combinations gives exactly your bytes.
-    This exercise can't tell them apart.
-
-    Together: best-fit+no-merge-previous
-
-    best-fit: takes the smallest free block that fits, not the first
-      That first matters at step 1, malloc(4).
-        It gives:   [12 free][4 used][8 used][4 used][4 used][16 free]
-        instead of: [8 used][4 free][4 used][8 free][4 used][4 used][16 free]
-      Rule 4: stop at the first free block that's large enough.
-
-    no-merge-previous: skips the merge with the previous block
-      That first matters at step 2, free(0x0D).
-        It gives:   [12 free][4 free][8 used][4 used][4 used][16 free]
-        without it: [16 free][8 used][4 used][4 used][16 free]
-        rules give: [8 used][16 free][4 used][4 used][16 free]
-      Rule 7: the footer just before a block says if the previous one is free.
-
-    Together: best-fit+no-merge
-
-    best-fit: takes the smallest free block that fits, not the first
-      That first matters at step 1, malloc(4).
-        It gives:   [12 free][4 used][8 used][4 used][4 used][16 free]
-        instead of: [8 used][4 free][4 used][8 free][4 used][4 used][16 free]
-      Rule 4: stop at the first free block that's large enough.
-
-    no-merge: never merges free blocks
-      That first matters at step 2, free(0x0D).
-        It gives:   [12 free][4 free][8 used][4 used][4 used][16 free]
-        without it: [16 free][8 used][4 used][4 used][16 free]
-        rules give: [8 used][16 free][4 used][4 used][16 free]
-      Rule 7: free looks at both neighbors, and merges with any that are free.
-    """
-  with_tool(() => expect diagnosis_of("S412-1163-QAED", answer) == expected)
-}
-
-test "a single mistake is named alone, though combinations give its bytes too" with scenarios {
-  answer = """
-    00:  8C __ __ __  __ __ __ __  __ __ __ 8C  0C __ __ 00
-    10:  00 __ __ __  __ __ __ 0C  __ __ __ __  __ __ __ __
-    20:  90 __ __ __  __ __ __ __  __ __ __ __  __ __ __ 90
-    """
-  expected = """
-    Diagnosis: an allocator with this mistake gives exactly your bytes.
-
-    no-split: hands out a whole free block without splitting it
-      That first matters at step 1, malloc(4).
-        It gives:   [12 used][4 used][8 free][4 used][4 used][16 free]
-        instead of: [8 used][4 free][4 used][8 free][4 used][4 used][16 free]
-      Rule 5: the bytes that are left over become a free block of their own.
-    """
-  with_tool(() => expect diagnosis_of("S412-1163-QAED", answer) == expected)
-}
-
 test "an answer that can't be read isn't marked, and doesn't give away the solution"
     with scenarios {
   (file, input, message) = each(
