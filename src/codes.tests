@@ -1,5 +1,7 @@
+import server/scenarios
 import ./mistakes
 import ./samples { Recipe, example_code, sample }
+import ./tool { expect_refused, with_tool }
 
 test "a code gives back its exercise" (recipe: Recipe) {
   exercise = recipe.exercise()
@@ -136,4 +138,20 @@ test "any code that's accepted can be run by every allocator" (
   exercise = decode(code) else return
   expect encode(exercise) == code
   _ = exercise.answer(made)
+}
+
+const bad_code = "that isn't an exercise's code; compare it with the sheet"
+
+test "a mistyped code is refused" with scenarios {
+  command = each("show", "check", "key")
+  typed = each("4503-4Q32-K8", "R450-34Q3-2GC", "{example_code}0")
+  with_tool(() => expect_refused("{command} {typed}", bad_code))
+}
+
+test "a first sheet's code is refused, with or without a stray 0" with scenarios {
+  command = each("show", "check", "key")
+  typed = each("6343-063X-D0", "6343-063X-D", "4503-4Q23-K8")
+  answer = "00: 88 __ __ __ __ __ __ 88 88 __ __ 00 00 __ __ 88\n"
+    + "10: 0C __ __ __ __ __ __ 00 00 __ __ 0C\n"
+  with_tool(() => expect_refused("{command} {typed}", bad_code, input: answer))
 }

@@ -1,11 +1,8 @@
-// These tests run the real main on a simulated machine.
+// These tests run each command through the real main, on a simulated machine. Those of one rule,
+// such as how a row is read, are with that rule's module.
 import server/scenarios { CommandResult, run_command }
-import ./mistakes { Way }
-import ./samples {
-  Recipe, example_code, example_sheet, exercise_of, fill_in, right_rows, right_sheet, set_of,
-  with_headings,
-}
-import ./tool { code_on, expect_answer_refused, expect_marked_as, expect_refused, with_tool }
+import ./samples { example_code, example_sheet, exercise_of, set_of }
+import ./tool { code_on, expect_refused, with_tool }
 
 const key_text: Str = embed "../test/expected/key.txt"
 const key_together_text: Str = embed "../test/expected/key-together.txt"
@@ -44,15 +41,17 @@ test "key refuses what the exercise doesn't test, and names the first in list or
 test "new tests what was asked for, and its code gives the same sheet" with scenarios {
   with_tool(() => {
     made = run_command("new --test best-fit -t no-split")
-    exercise = look_up(code_on(made.stdout))
+    exercise = exercise_of(code_on(made.stdout))
     expect exercise.tests(Mistake.best_fit.alone()) and exercise.tests(Mistake.no_split.alone())
     expect run_command("show {code_on(made.stdout)}") == made
   })
 }
 
-test "new tests every mistake unless some are named" {
-  exercise = invent([], 5)
-  expect Mistake.all.all(mistake => exercise.tests(mistake.alone()))
+test "new tests every mistake unless some are named" with scenarios {
+  with_tool(() => {
+    exercise = exercise_of(code_on(run_command("new --seed 5").stdout))
+    expect Mistake.all.all(mistake => exercise.tests(mistake.alone()))
+  })
 }
 
 test "each listed mistake can be asked for by that name" with scenarios {
@@ -61,74 +60,29 @@ test "each listed mistake can be asked for by that name" with scenarios {
     expect listing.lines().size == 10
     for index, line in listing.lines() {
       made = run_command("new --seed 1 --test {line.cut(' ').0}")
-      expect look_up(code_on(made.stdout)).tests(Mistake.all[index].alone())
+      expect exercise_of(code_on(made.stdout)).tests(Mistake.all[index].alone())
     }
-  })
-}
-
-test "a mistake that isn't known is refused, and no sheet is printed" with scenarios {
-  with_tool(() => {
-    made = run_command("new -t no-merge -t worst-fit")
-    expect made.exit_code == 2 and made.stdout == ""
   })
 }
 
 test "new takes a combination in any order, and two mistakes stay separate" with scenarios {
   with_tool(() => {
     made = run_command("new --seed 1 -t stale-tags+no-padding")
-    expect look_up(code_on(made.stdout)).tests(set_of([:no_padding, :stale_tags]))
+    expect exercise_of(code_on(made.stdout)).tests(set_of([:no_padding, :stale_tags]))
     expect run_command("new --seed 1 -t no-padding+stale-tags") == made
 
-    separate = look_up(code_on(run_command("new --seed 1 -t no-merge -t stale-tags").stdout))
+    separate = exercise_of(code_on(run_command("new --seed 1 -t no-merge -t stale-tags").stdout))
     expect separate.tests(Mistake.no_merge.alone()) and separate.tests(Mistake.stale_tags.alone())
   })
 }
 
-test "with no combination, a seed gives the sheet that it gave before there were any"
-    with scenarios {
+test "a seed settles which sheet is printed" with scenarios {
   (options, code) = each(
     ("--seed 7", "S412-1163-QAED"),
     ("--seed 7 -t no-padding", "R136-3101-8AT"),
     ("--seed 7 -t no-padding -t stale-tags", "S121-5212-RCKK"),
   )
   with_tool(() => expect code_on(run_command("new {options}").stdout) == code)
-}
-
-test "a name that can't be tested is refused, with the reason" with scenarios {
-  command = each("new", "key {example_code}")
-  (name, message) = each(
-    (
-      "no-merge+",
-      "--test has to be one of no-padding, pad-first, one-tag, no-tags, best-fit, no-split, "
-        + "no-merge-next, no-merge-previous, no-merge, stale-tags, or several of them joined by +",
-    ),
-    ("best-fit+best-fit", "best-fit is repeated in one name"),
-    (
-      "no-merge-next+no-merge-previous",
-      "no-merge-next and no-merge-previous can't be in one combination",
-    ),
-    (
-      "no-split+best-fit+no-padding",
-      "no-split always hides no-padding, so no exercise tests them together",
-    ),
-  )
-  with_tool(() => expect_refused("{command} -t no-split -t {name}", message))
-}
-
-const bad_code = "that isn't an exercise's code; compare it with the sheet"
-
-test "a mistyped code is refused" with scenarios {
-  command = each("show", "check", "key")
-  typed = each("4503-4Q32-K8", "R450-34Q3-2GC", "{example_code}0")
-  with_tool(() => expect_refused("{command} {typed}", bad_code))
-}
-
-test "a first sheet's code is refused, with or without a stray 0" with scenarios {
-  command = each("show", "check", "key")
-  typed = each("6343-063X-D0", "6343-063X-D", "4503-4Q23-K8")
-  answer = "00: 88 __ __ __ __ __ __ 88 88 __ __ 00 00 __ __ 88\n"
-    + "10: 0C __ __ __ __ __ __ 00 00 __ __ 0C\n"
-  with_tool(() => expect_refused("{command} {typed}", bad_code, input: answer))
 }
 
 test "check marks the wrong bytes, names the mistake and shows the working" with scenarios {

@@ -1,5 +1,7 @@
+import server/scenarios
 import ./model
-import ./samples { Recipe, set_of }
+import ./samples { Recipe, example_code, set_of }
+import ./tool { expect_refused, with_tool }
 
 expect parse("no-merge") == set_of([:no_merge])
 expect parse("no_merge") == set_of([:no_merge])
@@ -46,4 +48,29 @@ test "a mistake that's refused as hidden never changes a byte" (
     both = others.plus(hider).plus(hidden)
     expect exercise.answer(both, way) == exercise.answer(both.without(hidden), way)
   }
+}
+
+const unknown_name = "--test has to be one of no-padding, pad-first, one-tag, no-tags, best-fit, "
+  + "no-split, no-merge-next, no-merge-previous, no-merge, stale-tags, "
+  + "or several of them joined by +"
+
+test "a mistake that isn't known is refused, and no sheet is printed" with scenarios {
+  with_tool(() => expect_refused("new -t no-merge -t worst-fit", unknown_name))
+}
+
+test "a name that can't be tested is refused, with the reason" with scenarios {
+  command = each("new", "key {example_code}")
+  (name, message) = each(
+    ("no-merge+", unknown_name),
+    ("best-fit+best-fit", "best-fit is repeated in one name"),
+    (
+      "no-merge-next+no-merge-previous",
+      "no-merge-next and no-merge-previous can't be in one combination",
+    ),
+    (
+      "no-split+best-fit+no-padding",
+      "no-split always hides no-padding, so no exercise tests them together",
+    ),
+  )
+  with_tool(() => expect_refused("{command} -t no-split -t {name}", message))
 }
