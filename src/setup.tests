@@ -1,6 +1,7 @@
 import server/scenarios { run_command }
 import ./samples {
-  Recipe, example_code, example_sheet, exercise_of, fill_in, right_rows, right_sheet, with_headings,
+  Recipe, example, example_code, example_sheet, exercise_of, fill_in, right_rows, right_sheet,
+  with_headings,
 }
 import ./tool { code_on, expect_answer_refused, expect_marked_as, with_tool }
 
@@ -87,6 +88,17 @@ test "a sheet is still marked with no code on top, other spacing, notes and a sh
     )
     .replace("    malloc(3)", "malloc(3)   # 3 + 2, padded to 8\n# 00: 88")
     .replace(" Fill in their new values, and leave the rest.", "")
+  with_tool(() => expect_marked_as(example_code, page, right_rows, 0, "Right!"))
+}
+
+test "calls that are all numbered aren't compared, and the heap may have no-break spaces"
+    with scenarios {
+  heap = dump.rows(example().start.bytes)
+  page = right_sheet
+    .replace(heap, heap.replace(" ", "\u{A0}"))
+    .replace("    free(0x0D)", each("1. free(0x0D)", "1. free(0x01)"))
+    .replace("    malloc(3)", "2. malloc(3)")
+    .replace("    malloc(4)", "3. malloc(4)")
   with_tool(() => expect_marked_as(example_code, page, right_rows, 0, "Right!"))
 }
 
