@@ -11,7 +11,7 @@ pub type Exercise { pub readonly start: Heap, pub readonly operations: List<Oper
   }
 
 // Whether each free, after the first `done` operations, has a block in use to itself.
-pub spec fn can_do(bytes: Image, operations: [Operation], done: Size) -> Bool {
+spec fn can_do(bytes: Image, operations: [Operation], done: Size) -> Bool {
   every index in done..operations.size {
     if operations[index] is :free(pointer) {
       allocator.is_live(bytes, pointer)
@@ -62,6 +62,37 @@ pub fn Exercise.from_blocks(blocks: [Block], take operations: List<Operation>) -
   Exercise { start: Heap(blocks), operations }
 }
 
+// An allocator that's partway through an exercise's calls. The search makes a great many of these,
+// so their functions are inline.
+pub type Run {
+  pub readonly exercise: read Exercise,
+  pub readonly made: MistakeSet,
+  pub readonly way: Way,
+  pub readonly heap: Heap,
+  pub readonly done: Size = 0,
+}
+  claim @done <= @exercise.operations.size and can_do(@heap.bytes, @exercise.operations, @done)
+
+  // The heap is what the rules give for the calls so far.
+  claim @heap.bytes
+    == rules.after_calls(@exercise.start.bytes, @exercise.operations[..@done], @made, @way)
+
+pub inline fn Run.new(exercise: Exercise, made: MistakeSet, way: Way) -> Run {
+  Run { exercise, made, way, heap: exercise.start }
+}
+
+// Makes the next call.
+pub inline fn Run.advance(edit self) -> Outcome {
+  proved require @done < @exercise.operations.size
+
+  operation = @exercise.operations[@done]
+  spec before = @heap
+  outcome = allocator.apply(edit @heap, operation, @made, @way)
+  proof allocator.other_pointers_stay_live(before, @heap, operation)
+  @done += 1
+  outcome
+}
+
 // Returns the bytes that an allocator with these mistakes ends with. With none, it's the right
 // answer.
 pub fn Exercise.answer(self, made: MistakeSet, way: Way = :in_turn) -> Image {
@@ -69,19 +100,9 @@ pub fn Exercise.answer(self, made: MistakeSet, way: Way = :in_turn) -> Image {
   claim never panics
   claim terminates
 
-  var heap = @start
-  for done, operation in @operations {
-    invariant can_do(heap.bytes, @operations, done)
-
-    // The heap is what the rules give for the calls so far.
-    invariant heap.bytes == rules.after_calls(@start.bytes, @operations[..done], made, way)
-
-    spec before = heap
-    _ = allocator.apply(edit heap, operation, made, way)
-    proof allocator.other_pointers_stay_live(before, heap, operation)
-  }
-
-  heap.bytes
+  var run = Run(self, made, way)
+  for _ in @operations { _ = run.advance() }
+  run.heap.bytes
 }
 
 pub data Step { operation: Operation, outcome: Outcome, after: Heap }
@@ -97,15 +118,10 @@ pub fn Exercise.steps(self, made: MistakeSet, way: Way = :in_turn) -> List<Step>
   claim never panics
   claim terminates
 
-  var heap = copy @start, steps = List<Step>()
-  for done, operation in @operations {
-    invariant can_do(heap.bytes, @operations, done)
-    invariant heap.bytes == rules.after_calls(@start.bytes, @operations[..done], made, way)
-
-    spec before = heap
-    outcome = allocator.apply(edit heap, operation, made, way)
-    proof allocator.other_pointers_stay_live(before, heap, operation)
-    steps.push(Step { operation, outcome, after: heap })
+  var run = Run(self, made, way), steps = List<Step>()
+  for operation in @operations {
+    outcome = run.advance()
+    steps.push(Step { operation, outcome, after: run.heap })
   }
 
   steps

@@ -2,7 +2,7 @@
 // candidates, and allows another operation only after many shorter ones have failed.
 import random { Rng }
 import ./allocator { Operation }
-import ./exercise { Exercise, can_do }
+import ./exercise { Exercise, Run }
 import ./heap { Block, alignment, heap_size }
 import ./mistakes { MistakeSet, Way, no_mistakes }
 import ./rules
@@ -61,20 +61,14 @@ pub spec fn is_smooth(exercise: Exercise, made: MistakeSet, way: Way) -> Bool {
 fn runs_smoothly(exercise: Exercise, made: MistakeSet, way: Way = :in_turn) -> Bool {
   claim result == is_smooth(exercise, made, way)
 
-  var heap = copy exercise.start
-  for done, operation in exercise.operations {
-    invariant can_do(heap.bytes, exercise.operations, done)
+  var run = Run(exercise, made, way)
+  for _ in exercise.operations {
+    invariant every index in 0..run.done { not is_stuck_at(exercise, index, made, way) }
 
-    invariant heap.bytes
-      == rules.after_calls(exercise.start.bytes, exercise.operations[..done], made, way)
-    invariant every index in 0..done { not is_stuck_at(exercise, index, made, way) }
-
-    spec before = heap
-    if allocator.apply(edit heap, operation, made, way) is :allocated(_, none) { return false }
-    proof allocator.other_pointers_stay_live(before, heap, operation)
+    if run.advance() is :allocated(_, none) { return false }
   }
 
-  heap != exercise.start
+  run.heap != exercise.start
 }
 
 // Returns none if the search gives up. The same arguments always give the same result.
