@@ -47,7 +47,7 @@ fn explain_mistake(exercise: Exercise, made: MistakeSet, way: Way, mistake: Mist
     if step.after == without { continue }
 
     var lines: List<Text> = [
-      "{mistake.label()}: {mistake.habit}",
+      mistake.heading(),
       "That first matters at step {index + 1}, {sheet.call_text(step.operation)}.",
     ]
 
@@ -78,7 +78,9 @@ fn explain(exercise: Exercise, made: MistakeSet, bytes: Image) -> Text {
 
   paragraphs.sort_by(paragraph => paragraph.step_index)  // Ties stay in the name's order.
   text = paragraphs.map(paragraph => paragraph.text).join("\n\n")
-  if made.is_combination() { "Together: {made.label()}\n\n{text}" } else { text }
+
+  // A single mistake's paragraph already opens with its heading.
+  if made.is_combination() { "{made.heading()}\n\n{text}" } else { text }
 }
 
 fn introduction(causes: [MistakeSet]) -> Text {
@@ -96,7 +98,7 @@ fn introduction(causes: [MistakeSet]) -> Text {
 pub fn report(exercise: Exercise, bytes: Image, verdict: Verdict) -> Text {
   proved require verdict == diagnosis.diagnose(exercise, bytes)
 
-  var paragraphs: List<Text> = ["HEAP EXERCISE {codes.encode(exercise)}"]
+  var paragraphs: List<Text> = ["{sheet.title} {codes.encode(exercise)}"]
   match verdict {
     :right => paragraphs.push("Right! Every byte matches.")
     :wrong(causes) => {

@@ -15,6 +15,8 @@ pub table Mistake   | habit: Str {
 // Returns the name as it's typed on the command line.
 pub fn Mistake.label(self) -> Text { @name.replace("_", "-") }
 
+pub fn Mistake.heading(self) -> Text { "{@label()}: {@habit}" }
+
 pub type SizeMistake = Mistake where it is :no_padding | :pad_first | :one_tag | :no_tags
 pub type MergeMistake = Mistake where it is :no_merge_next | :no_merge_previous | :no_merge
 
@@ -81,6 +83,13 @@ pub fn MistakeSet.is_combination(self) -> Bool { @size() > 1 }
 
 pub fn MistakeSet.label(self) -> Text { @members().map(mistake => mistake.label()).join("+") }
 
+// Returns the line that opens its part of a key or a diagnosis.
+pub fn MistakeSet.heading(self) -> Text {
+  proved require self != no_mistakes
+
+  if @is_combination() { "Together: {@label()}" } else { @members()[0].heading() }
+}
+
 // Gives each set once: by fewest mistakes, then by the first mistake, then the second, and so on.
 pub fn in_list_order(sets: [MistakeSet]) -> List<MistakeSet> {
   claim every set: MistakeSet { result.has(set) == sets.has(set) }
@@ -107,7 +116,10 @@ pub fn sets_of_size(size: SetSize) -> [MistakeSet] {
 
 // How a freed block is merged with free blocks on both sides: with new tags for each merge, or
 // only for the final block. A student keeps to one way for a whole exercise.
-pub type Way = in_turn | in_one_go
+pub table Way | manner: Str {
+  in_turn     | "in turn"
+  in_one_go   | "in one go"
+}
 
 // Returns the ways of working that can give different bytes. The tags of the first merge only
 // matter to someone who leaves them behind.

@@ -3,8 +3,8 @@ import ./allocator { Placement, Release, Request }
 import ./codes
 import ./dump { address, hex }
 import ./exercise { Exercise }
-import ./heap { Address, Block, BlockSize, Heap, alignment, tag_bytes }
-import ./mistakes { MistakeSet, Way, no_mistakes }
+import ./heap { Address, Block, BlockSize, Heap, Image, alignment, tag_bytes }
+import ./mistakes { MistakeSet, no_mistakes }
 import ./sheet
 
 pub fn block_list(heap: Heap) -> Text {
@@ -81,10 +81,6 @@ fn explain_release(release: Release) -> List<Text> {
   lines
 }
 
-fn answer_rows(exercise: Exercise, made: MistakeSet, way: Way = :in_turn) -> Text {
-  dump.changed_rows(exercise.answer(made, way), exercise.start.bytes)
-}
-
 pub fn worked(exercise: Exercise) -> Text {
   var before = copy exercise.start
   var paragraphs: List<Text> = [
@@ -108,13 +104,25 @@ pub fn worked(exercise: Exercise) -> Text {
   }
 
   paragraphs.push("So these bytes end up different:")
-  paragraphs.push(answer_rows(exercise, no_mistakes))
+  paragraphs.push(dump.changed_rows(exercise.answer(no_mistakes), exercise.start.bytes))
   paragraphs.join("\n\n")
 }
 
-fn heading(made: MistakeSet) -> Text {
-  [mistake] = made.members() else return "Together: {made.label()}"
-  "{mistake.label()}: {mistake.habit}"
+// Shows each different answer that the mistakes' ways of working give.
+fn answer_grids(exercise: Exercise, made: MistakeSet) -> List<Text> {
+  var paragraphs = List<Text>(), shown = List<Image>()
+  for way in made.ways() {
+    bytes = exercise.answer(made, way)
+    if shown.has(bytes) { continue }
+    if not shown.is_empty() {
+      paragraphs.push("Or, if three blocks are merged {way.manner}:")
+    }
+
+    paragraphs.push(dump.changed_rows(bytes, exercise.start.bytes))
+    shown.push(bytes)
+  }
+
+  paragraphs
 }
 
 pub fn key(exercise: Exercise, listed: [MistakeSet]) -> Text {
@@ -126,12 +134,8 @@ pub fn key(exercise: Exercise, listed: [MistakeSet]) -> Text {
     "MISTAKES TESTED",
   ]
   for made in listed {
-    paragraphs.push(heading(made))
-    paragraphs.push(answer_rows(exercise, made))
-    if exercise.answer(made, :in_one_go) != exercise.answer(made) {
-      paragraphs.push("Or, if three blocks are merged in one go:")
-      paragraphs.push(answer_rows(exercise, made, :in_one_go))
-    }
+    paragraphs.push(made.heading())
+    paragraphs += answer_grids(exercise, made)
   }
 
   paragraphs.join("\n\n")

@@ -1,5 +1,4 @@
 import ./diagnosis
-import ./heap { Image }
 import ./mistakes { Mistake }
 import ./model
 import ./narration
@@ -41,8 +40,8 @@ test "the key has one grid for stale tags if both ways end with the same bytes" 
     sample("f12 u12 u24", [:free(13)]),
     sample("f8 u8 f32", [:free(9), :malloc(6)]),  // The malloc writes over the freed header.
   )
-  expect plain_key(exercise)
-    .ends_with("merged block\n\n{answer_rows(exercise, Mistake.stale_tags.alone())}")
+  grid = dump.changed_rows(exercise.answer(Mistake.stale_tags.alone()), exercise.start.bytes)
+  expect plain_key(exercise).ends_with("merged block\n\n{grid}")
 }
 
 fn byte_in(word: Str) -> u8 {
