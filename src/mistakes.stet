@@ -20,6 +20,13 @@ pub fn Mistake.heading(self) -> Text { "{@label()}: {@habit}" }
 pub type SizeMistake = Mistake where it is :no_padding | :pad_first | :one_tag | :no_tags
 pub type MergeMistake = Mistake where it is :no_merge_next | :no_merge_previous | :no_merge
 
+// Two mistakes about a block's size, or two about merging, can't be in one combination.
+pub fn Mistake.clashes_with(self, other: Mistake) -> Bool {
+  are_both_sizing = SizeMistake.of(self) is not none and SizeMistake.of(other) is not none
+  are_both_merging = MergeMistake.of(self) is not none and MergeMistake.of(other) is not none
+  self != other and (are_both_sizing or are_both_merging)
+}
+
 // The mistakes that one allocator makes, each at every chance. Two or more are a combination.
 pub data MistakeSet {
   sizing: SizeMistake? = none,
@@ -41,7 +48,7 @@ pub fn MistakeSet.has(self, mistake: Mistake) -> Bool {
   }
 }
 
-// Adds the mistake, in place of any that it can't be combined with.
+// Adds the mistake, in place of any that it clashes with.
 pub fn MistakeSet.plus(self, mistake: Mistake) -> MistakeSet {
   match mistake {
     :no_padding | :pad_first | :one_tag | :no_tags => MistakeSet { ..self, sizing: mistake }

@@ -32,13 +32,9 @@ fn combine(parts: [Mistake]) -> MistakeSet {
   var made = no_mistakes
   for mistake in parts {
     if made.has(mistake) { fail BadName.repeated(mistake) }
-    larger = made.plus(mistake)
-    if Mistake.all.first_where(earlier => made.has(earlier) and not larger.has(earlier))
-        is some(lost) {
-      fail BadName.incompatible(lost, mistake)
-    }
-
-    made = larger
+    clash = Mistake.all.first_where(earlier => made.has(earlier) and earlier.clashes_with(mistake))
+    if clash is some(earlier) { fail BadName.incompatible(earlier, mistake) }
+    made = made.plus(mistake)
   }
 
   for (hider, hidden) in hiding_pairs {
