@@ -1,7 +1,7 @@
 // Decides whether an answer is right, and which mistakes explain it if it isn't.
 import ./exercise { Exercise }
 import ./heap { Image }
-import ./mistakes { Mistake, MistakeSet, Way, max_mistakes, no_mistakes, sets_of_size }
+import ./mistakes { MistakeSet, Way, max_mistakes, no_mistakes, sets_of_size }
 
 pub type Verdict = right | wrong(causes: List<MistakeSet>)
 
@@ -16,14 +16,8 @@ pub spec fn is_simplest(exercise: Exercise, bytes: Image, made: MistakeSet) -> B
 pub fn diagnose(exercise: Exercise, bytes: Image) -> Verdict {
   claim (result is :right) == (bytes == exercise.answer(no_mistakes))
 
-  // A single mistake is named if one of its ways of working gives the student's bytes, and only
-  // then.
-  claim if result is :wrong(causes) {
-    every mistake: Mistake {
-      causes.has(mistake.alone()) == exercise.gives(bytes, mistake.alone())
-    }
-  }
-
+  // Just the simplest explanations are named. For a single mistake, that means exactly when one of
+  // its ways of working gives the student's bytes.
   claim if result is :wrong(causes) {
     every made: MistakeSet { causes.has(made) == is_simplest(exercise, bytes, made) }
   }

@@ -1,5 +1,6 @@
 import server/scenarios { run_command }
 import ./heap { Address, Heap }
+import ./mistakes { Mistake }
 import ./model
 import ./samples { Recipe, example_code, layout, sample, set_of, spans_of }
 import ./tool { with_tool }
