@@ -1,8 +1,7 @@
 import server/scenarios { run_command }
 import ./heap { Address, Heap }
 import ./mistakes { Mistake }
-import ./model
-import ./samples { Recipe, example_code, layout, sample, set_of, spans_of }
+import ./samples { Recipe, example_code, layout, puzzle_of, sample, set_of }
 import ./tool { with_tool }
 
 fn verdict_on(answer: Str) -> Verdict {
@@ -50,12 +49,12 @@ test "stale tags are recognized in either way, but not in a mix of the two" {
 }
 
 fn expect_model_verdict(exercise: Exercise, made: MistakeSet, way: Way, slip: (Address, u8)?) {
-  spans = spans_of(exercise.start.blocks())
-  var bytes = model.answer(spans, exercise.operations, made.members(), way)
+  puzzle = puzzle_of(exercise)
+  var bytes = puzzle.answer(made.members(), way)
   if slip is some((at, byte)) { bytes[at] = byte }
 
-  causes = model.causes(spans, exercise.operations, bytes)
-  is_right = model.answer(spans, exercise.operations, []) == bytes
+  causes = puzzle.causes(bytes)
+  is_right = puzzle.answer([]) == bytes
   expect diagnose(exercise, bytes) == if is_right { :right } else { blames(causes) }
 }
 

@@ -1,6 +1,6 @@
 import ./mistakes { Mistake }
 import ./model
-import ./samples { Recipe, layout, sample, set_of, spans_of }
+import ./samples { Recipe, layout, puzzle_of, sample, set_of, spans_of }
 
 fn is_refused(blocks: Str, take operations: List<Operation>) -> Bool {
   Exercise.from_blocks(layout(blocks), operations) is none
@@ -53,17 +53,15 @@ test "a combination isn't tested if a mistake, or another that's no larger, give
 
 test "an exercise tests just what the model separates" (recipe: Recipe, made: MistakeSet) {
   exercise = recipe.exercise()
-  expect exercise.tests(made)
-    == model.tests(spans_of(exercise.start.blocks()), exercise.operations, made.members())
+  expect exercise.tests(made) == puzzle_of(exercise).tests(made.members())
 }
 
 test "every allocator agrees with the model" (recipe: Recipe, drawn: MistakeSet) {
   exercise = recipe.exercise()
-  spans = spans_of(exercise.start.blocks())
+  puzzle = puzzle_of(exercise)
   for made in [no_mistakes, drawn] + Mistake.all.map(mistake => mistake.alone()) {
     for way in Way.all {
-      expect exercise.answer(made, way)
-        == model.answer(spans, exercise.operations, made.members(), way)
+      expect exercise.answer(made, way) == puzzle.answer(made.members(), way)
     }
   }
 }
@@ -77,11 +75,12 @@ fn check_each_operation(blocks: [Block]) {
   }
 
   start = Heap(blocks)
-  spans = spans_of(blocks)
+  var puzzle = model.Puzzle { spans: spans_of(blocks), operations: [] }
   for operation in operations {
     var heap = copy start
     _ = allocator.apply(edit heap, operation, no_mistakes)
-    expect heap.bytes == model.answer(spans, [operation], [])
+    puzzle.operations = [operation]
+    expect heap.bytes == puzzle.answer([])
 
     left = heap.blocks()
     expect is_tidy(left) and heap == Heap(left)

@@ -3,7 +3,7 @@ import ./allocator { Outcome }
 import ./heap { Address }
 import ./model
 import ./narration
-import ./samples { Recipe, example, example_code, layout, sample, set_of, spans_of }
+import ./samples { Recipe, example, example_code, layout, puzzle_of, sample, set_of }
 import ./tool { with_tool }
 
 const diagnoses_text: Str = embed "../test/expected/diagnoses.txt"
@@ -29,7 +29,7 @@ test "feedback names the mistakes that give its bytes, and ends with the solutio
   text = report_on(exercise, bytes)
   is_right = bytes == exercise.answer(no_mistakes)
   expect text.contains("Right!") == is_right
-  causes = model.causes(spans_of(exercise.start.blocks()), exercise.operations, bytes)
+  causes = puzzle_of(exercise).causes(bytes)
   expect named_in(text) == causes.filter(_ => not is_right).map(cause => model.name(cause))
   expect text.ends_with(solution.worked(exercise))
 }
@@ -69,16 +69,17 @@ fn broken_rule(made: MistakeSet, others: MistakeSet, wrong: Outcome, right: Outc
 }
 
 fn expect_true_explanation(exercise: Exercise, made: [Mistake], way: Way) {
-  spans = spans_of(exercise.start.blocks())
-  bytes = model.answer(spans, exercise.operations, made, way)
+  puzzle = puzzle_of(exercise)
+  bytes = puzzle.answer(made, way)
   var paragraphs = List<Text>(), waiting: List<Mistake> = copy made
   if made.size > 1 { paragraphs.push("Together: {model.name(made)}") }
   for index, operation in exercise.operations {
-    wrong = model.answer(spans, exercise.operations[..index + 1], made, way)
-    right = narration.block_list(model.answer(spans, exercise.operations[..index + 1], []))
+    so_far = puzzle.first_calls(index + 1)
+    wrong = so_far.answer(made, way)
+    right = narration.block_list(so_far.answer([]))
     for mistake in copy waiting {
       others = made.filter(other => other != mistake)
-      without = model.answer(spans, exercise.operations[..index + 1], others, way)
+      without = so_far.answer(others, way)
       if wrong == without { continue }
 
       var expected: List<Text> = [
@@ -124,7 +125,7 @@ test "a combination's diagnosis shows where each of its mistakes first matters" 
 ) {
   exercise = recipe.exercise()
   bytes = exercise.answer(made, way)
-  for cause in model.causes(spans_of(exercise.start.blocks()), exercise.operations, bytes) {
+  for cause in puzzle_of(exercise).causes(bytes) {
     cause_way = exercise.way_to(bytes, set_of(cause)) else panic("the model found a way")
     expect_true_explanation(exercise, cause, cause_way)
   }
@@ -202,7 +203,7 @@ test "feedback on a near miss marks its wrong bytes, and counts its causes" (
   slip: (Address, u8)?,
 ) {
   exercise = recipe.exercise()
-  right = model.answer(spans_of(exercise.start.blocks()), exercise.operations, [])
+  right = puzzle_of(exercise).answer([])
   var bytes = exercise.answer(made?.alone() else no_mistakes, way)
   if slip is some((at, byte)) { bytes[at] = byte }
 
@@ -210,7 +211,7 @@ test "feedback on a near miss marks its wrong bytes, and counts its causes" (
   expect text.contains("Right!") == (bytes == right)
   if bytes == right { return }
 
-  causes = model.causes(spans_of(exercise.start.blocks()), exercise.operations, bytes)
+  causes = puzzle_of(exercise).causes(bytes)
   expect named_in(text) == causes.map(cause => model.name(cause))
   expect text.contains("each wrong byte:\n\n{dump.marked_rows(bytes, right)}\n\n")
   expect text.contains("No diagnosis") == (causes.size == 0)

@@ -74,15 +74,17 @@ fn Model.free(edit self, pointer: Int) {
   @draw()
 }
 
-pub fn answer(
-  take spans: List<Span>,
-  operations: [Operation],
-  made: [Mistake],
-  way: Way = :in_turn,
-) -> [u8; 48] {
-  var model = Model { spans, made, way }
+// An exercise, in the model's terms.
+pub data Puzzle { spans: List<Span>, operations: List<Operation> }
+
+pub fn Puzzle.first_calls(self, count: Int) -> Puzzle {
+  Puzzle { spans: @spans, operations: @operations[..count] }
+}
+
+pub fn Puzzle.answer(self, made: [Mistake], way: Way = :in_turn) -> [u8; 48] {
+  var model = Model { spans: @spans, made, way }
   model.draw()
-  for operation in operations {
+  for operation in @operations {
     match operation {
       :malloc(request) => model.malloc(request)
       :free(pointer) => model.free(pointer)
@@ -93,28 +95,27 @@ pub fn answer(
 }
 
 // Tries both ways for every mistake, so it doesn't assume which of them have two answers.
-pub fn answers(spans: [Span], operations: [Operation], made: [Mistake]) -> List<[u8; 48]> {
+pub fn Puzzle.answers(self, made: [Mistake]) -> List<[u8; 48]> {
   var found = List<[u8; 48]>()
-  for way in Way.all { found.push_unique(answer(spans, operations, made, way)) }
+  for way in Way.all { found.push_unique(@answer(made, way)) }
   found
 }
 
 // Returns the explanations that have the fewest mistakes. For the right bytes, that's `[[]]`.
-pub fn causes(spans: [Span], operations: [Operation], bytes: [u8; 48]) -> List<List<Mistake>> {
+pub fn Puzzle.causes(self, bytes: [u8; 48]) -> List<List<Mistake>> {
   for sets in by_count {
-    found = sets.filter(made => answers(spans, operations, made).has(bytes))
+    found = sets.filter(made => @answers(made).has(bytes))
     if not found.is_empty() { return found }
   }
 
   []
 }
 
-pub fn name(made: [Mistake]) -> Text {
-  made.map(mistake => mistake.name.replace("_", "-")).join("+")
+pub fn Puzzle.tests(self, made: [Mistake]) -> Bool {
+  right = @answer([])
+  @answers(made).all(bytes => bytes != right and @causes(bytes) == [made])
 }
 
-pub fn tests(spans: [Span], operations: [Operation], made: [Mistake]) -> Bool {
-  right = answer(spans, operations, [])
-  answers(spans, operations, made)
-    .all(bytes => bytes != right and causes(spans, operations, bytes) == [made])
+pub fn name(made: [Mistake]) -> Text {
+  made.map(mistake => mistake.name.replace("_", "-")).join("+")
 }

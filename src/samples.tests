@@ -5,7 +5,7 @@ import ./dump
 import ./exercise { Exercise }
 import ./heap { Block }
 import ./mistakes { Mistake, MistakeSet, no_mistakes }
-import ./model { Span }
+import ./model { Puzzle, Span }
 
 // The exercise that README.md and most of test/expected/ show.
 pub const example_code = "R450-34Q2-3GC"
@@ -48,6 +48,10 @@ pub fn sample(blocks: Str, take operations: List<Operation>) -> Exercise {
 
 pub fn spans_of(blocks: [Block]) -> List<Span> {
   blocks.map(block => Span { size: block.size, is_used: block.is_used })
+}
+
+pub fn puzzle_of(exercise: Exercise) -> Puzzle {
+  Puzzle { spans: spans_of(exercise.start.blocks()), operations: exercise.operations }
 }
 
 pub fn set_of(made: [Mistake]) -> MistakeSet {

@@ -1,47 +1,42 @@
 import ./mistakes { Mistake }
-import ./model
-import ./samples { sample, set_of, spans_of }
+import ./samples { puzzle_of, sample, set_of }
 
-fn found(wanted: [Mistake], seed: u64) -> Exercise {
-  find_exercise(wanted.map(mistake => mistake.alone()), seed) else panic("the search gave up")
+const every_mistake = Mistake.all.map(mistake => mistake.alone())
+
+fn found(wanted: [MistakeSet], seed: u64) -> Exercise {
+  find_exercise(wanted, seed) else panic("the search gave up")
 }
 
 // A malloc that finds no room is the only call that changes nothing.
 fn expect_smooth(exercise: Exercise, made: [Mistake], way: Way) {
-  spans = spans_of(exercise.start.blocks())
-  operations = exercise.operations
-  for done in 0..operations.size {
-    expect model.answer(spans, operations[..done + 1], made, way)
-      != model.answer(spans, operations[..done], made, way)
+  puzzle = puzzle_of(exercise)
+  for done in 0..puzzle.operations.size {
+    expect puzzle.first_calls(done + 1).answer(made, way)
+      != puzzle.first_calls(done).answer(made, way)
   }
 
-  expect model.answer(spans, operations, made, way) != exercise.start.bytes
+  expect puzzle.answer(made, way) != exercise.start.bytes
 }
 
 // Asks the model, and not the code that chose the exercise.
-fn expect_suits_sets(exercise: Exercise, wanted: [MistakeSet]) {
-  spans = spans_of(exercise.start.blocks())
+fn expect_suits(exercise: Exercise, wanted: [MistakeSet]) {
   expect_smooth(exercise, [], :in_turn)
   for made in wanted {
     for way in Way.all { expect_smooth(exercise, made.members(), way) }
-    expect model.tests(spans, exercise.operations, made.members())
+    expect puzzle_of(exercise).tests(made.members())
   }
 }
 
-fn expect_suits(exercise: Exercise, wanted: [Mistake]) {
-  expect_suits_sets(exercise, wanted.map(mistake => mistake.alone()))
-}
-
 test "three operations separate all of the mistakes" {
-  exercise = found(Mistake.all, each(0, 1, u64.max_value()))
+  exercise = found(every_mistake, each(0, 1, u64.max_value()))
   expect exercise.operations.size == 3
-  expect_suits(exercise, Mistake.all)
+  expect_suits(exercise, every_mistake)
 }
 
 test "one operation is enough for most mistakes" {
   mistake = each(Mistake.all)
-  exercise = found([mistake], 7)
-  expect_suits(exercise, [mistake])
+  exercise = found([mistake.alone()], 7)
+  expect_suits(exercise, [mistake.alone()])
 
   // For any one request, counting one tag gives the same size as counting two, or none.
   expect exercise.operations.size == if mistake == :one_tag { 2 } else { 1 }
@@ -49,13 +44,13 @@ test "one operation is enough for most mistakes" {
 
 test "any seed gives an exercise that suits the mistake" (mistake: Mistake, seed: u64) {
   set_time_limit(120s)
-  expect_suits(found([mistake], seed), [mistake])
+  expect_suits(found([mistake.alone()], seed), [mistake.alone()])
 }
 
 test "it separates any two mistakes, or one that's named twice" {
   set_time_limit(120s)
-  for index, first in Mistake.all {
-    for second in Mistake.all[index..] {
+  for index, first in every_mistake {
+    for second in every_mistake[index..] {
       expect_suits(found([first, second], u64(index)), [first, second])
     }
   }
@@ -68,12 +63,13 @@ test "it finds an exercise for a combination, alone or with others" {
     [set_of([:pad_first, :best_fit, :no_split, :no_merge_next, :stale_tags])],
     [set_of([:no_padding, :best_fit]), set_of([:no_split]), set_of([:no_tags, :no_merge])],
   )
-  expect_suits_sets(find_exercise(wanted, 1) else panic("the search gave up"), wanted)
+  expect_suits(found(wanted, 1), wanted)
 }
 
 test "a seed repeats its exercise, and another gives a fresh one" {
-  expect found([:no_merge], 1) == found([:no_merge], 1)
-  expect found([:no_merge], 1) != found([:no_merge], 2)
+  wanted = [Mistake.no_merge.alone()]
+  expect found(wanted, 1) == found(wanted, 1)
+  expect found(wanted, 1) != found(wanted, 2)
 }
 
 test "an exercise mustn't run out of room, or end as it began" {
@@ -85,7 +81,7 @@ test "an exercise mustn't run out of room, or end as it began" {
 test "a class of twenty gets twenty different exercises" {
   set_time_limit(120s)
   var handed_out = List<Exercise>()
-  for seed in 1..=20 { handed_out.push_unique(found(Mistake.all, u64(seed))) }
+  for seed in 1..=20 { handed_out.push_unique(found(every_mistake, u64(seed))) }
   expect handed_out.size == 20
-  for exercise in handed_out { expect_suits(exercise, Mistake.all) }
+  for exercise in handed_out { expect_suits(exercise, every_mistake) }
 }

@@ -1,6 +1,6 @@
 import server/scenarios { run_command }
 import ./mistakes { Mistake, MistakeSet, Way }
-import ./model { Span }
+import ./model { Puzzle, Span }
 import ./samples { Recipe, exercise_of }
 import ./submission { Submission }
 import ./tool { code_on, with_tool }
@@ -27,7 +27,7 @@ fn answer_from(page: Str, made: [Mistake], way: Way = :in_turn) -> Text {
     spans.push(Span { size: tag % 128, is_used: tag >= 128 })
   }
 
-  "00: " + model.answer(spans, operations, made, way).map(byte => byte.hex(2)).join(" ")
+  "00: " + Puzzle { spans, operations }.answer(made, way).map(byte => byte.hex(2)).join(" ")
 }
 
 test "any sheet gives all that its answer depends on, and its own code" (

@@ -2,7 +2,7 @@ import ./diagnosis
 import ./mistakes { Mistake }
 import ./model
 import ./narration
-import ./samples { Recipe, sample, set_of, spans_of }
+import ./samples { Recipe, puzzle_of, sample, set_of }
 
 test "the working ends at the answer" (recipe: Recipe, made: MistakeSet) {
   exercise = recipe.exercise()
@@ -61,7 +61,7 @@ fn follow(edit bytes: Image, sentences: Str) {
 }
 
 fn expect_true_working(exercise: Exercise) {
-  spans = spans_of(exercise.start.blocks())
+  puzzle = puzzle_of(exercise)
   text = worked(exercise)
   paragraphs = text.split_text("\n\n").list()
   expect paragraphs.size == 3 + 3 * exercise.operations.size + 2
@@ -69,7 +69,7 @@ fn expect_true_working(exercise: Exercise) {
   var bytes = exercise.start.bytes
   expect paragraphs[2].trim() == narration.block_list(bytes)
   for index, operation in exercise.operations {
-    after = model.answer(spans, exercise.operations[..index + 1], [])
+    after = puzzle.first_calls(index + 1).answer([])
     step = paragraphs[3 + 3 * index..]
     heading = "Step {index + 1}: {narration.call(operation)}"
     expect step[0] == ([heading] + narration.sentences(operation, bytes, after)).join("\n  ")
@@ -117,18 +117,23 @@ test "following the solution, but clearing no tags, is recognized as stale-tags"
   expect_stale_tags_recognized(recipe.exercise())
 }
 
+// Returns what the key has to show below the heading of these mistakes.
+fn model_grids(exercise: Exercise, made: [Mistake]) -> Text {
+  puzzle_of(exercise)
+    .answers(made)
+    .map(answer => dump.changed_rows(answer, exercise.start.bytes))
+    .join("\n\nOr, if three blocks are merged in one go:\n\n")
+}
+
 test "the key gives each mistake that the model separates, with that mistake's answers" (
   recipe: Recipe,
 ) {
   exercise = recipe.exercise()
-  spans = spans_of(exercise.start.blocks())
+  puzzle = puzzle_of(exercise)
   var expected = "ANSWER KEY {codes.encode(exercise)}\n\n{worked(exercise)}\n\nMISTAKES TESTED"
   for mistake in Mistake.all {
-    if not model.tests(spans, exercise.operations, [mistake]) { continue }
-    grids = model.answers(spans, exercise.operations, [mistake])
-      .map(answer => dump.changed_rows(answer, exercise.start.bytes))
-    expected.add("\n\n{mistake.label()}: {mistake.habit}\n\n")
-    expected.add(grids.join("\n\nOr, if three blocks are merged in one go:\n\n"))
+    if not puzzle.tests([mistake]) { continue }
+    expected.add("\n\n{mistake.label()}: {mistake.habit}\n\n{model_grids(exercise, [mistake])}")
   }
 
   expect plain_key(exercise) == expected
@@ -139,13 +144,11 @@ test "the key gives a tested combination's answers under its name" (
   made: MistakeSet,
 ) {
   exercise = recipe.exercise()
-  spans = spans_of(exercise.start.blocks())
-  [cause] = model.causes(spans, exercise.operations, exercise.answer(made)) else return
-  if cause.size < 2 or not model.tests(spans, exercise.operations, cause) { return }
+  puzzle = puzzle_of(exercise)
+  [cause] = puzzle.causes(exercise.answer(made)) else return
+  if cause.size < 2 or not puzzle.tests(cause) { return }
 
-  grids = model.answers(spans, exercise.operations, cause)
-    .map(answer => dump.changed_rows(answer, exercise.start.bytes))
-    .join("\n\nOr, if three blocks are merged in one go:\n\n")
+  grids = model_grids(exercise, cause)
   expect key(exercise, [set_of(cause)])
     .ends_with("\n\nMISTAKES TESTED\n\nTogether: {model.name(cause)}\n\n{grids}")
 }
