@@ -2,9 +2,7 @@
 # Runs the built program, $PROGRAM, as a tutor would: each answer in a key has to be marked as the
 # key says.
 set -eu
-
-# Prints the rows that follow a heading in the key.
-rows_after() { grep -A 5 "^$1" key | tail -n 4; }
+. "$(dirname "$0")/helpers.sh"
 
 # Prints the sheet, with the rows on standard input in place of its last grid.
 fill_in() { sed '/^Which bytes/q' sheet; cat; tail -n 2 sheet; }
@@ -21,7 +19,7 @@ expect_mark() {
 
 for seed in 0 1 2 3 4 5 6 7 8 18446744073709551615; do
   "$PROGRAM" new --seed "$seed" > sheet
-  code=$(head -n 1 sheet | cut -d ' ' -f 3)
+  code=$(sheet_code)
   "$PROGRAM" key "$code" > key
 
   rows_after 'So these bytes' | expect_mark 0 'Right!'

@@ -2,10 +2,11 @@
 # Asks the built program, $PROGRAM, for each combination that it accepts. Each has to get a sheet,
 # and each answer in its key has to be diagnosed as that combination alone.
 set -eu
+. "$(dirname "$0")/helpers.sh"
 
 # Marks the rows that follow a heading in the key.
 expect_diagnosis() {
-  grep -A 5 "^$1" key | tail -n 4 | "$PROGRAM" check "$code" > feedback || [ $? = 1 ]
+  rows_after "$1" | "$PROGRAM" check "$code" > feedback || [ $? = 1 ]
   [ "$(grep '^Together: ' feedback)" = "Together: $name" ] || { cat feedback; exit 1; }
 }
 
@@ -23,7 +24,7 @@ for sizing in '' +no-padding +pad-first +one-tag +no-tags; do
         esac
 
         "$PROGRAM" new --seed "$count" -t "$name" > sheet || { echo "no sheet for $name"; exit 1; }
-        code=$(head -n 1 sheet | cut -d ' ' -f 3)
+        code=$(sheet_code)
         "$PROGRAM" key "$code" -t "$name" > key
         expect_diagnosis 'Together: '
         if grep -q '^Or, if' key; then expect_diagnosis 'Or, if'; fi

@@ -2,10 +2,12 @@
 # Runs the built program, $PROGRAM, with output that can't be written. It has to say so, and not
 # exit as if all was well.
 set -eu
+. "$(dirname "$0")/helpers.sh"
 
 code=R450-34Q2-3GC
 echo '10: 08' > wrong
-"$PROGRAM" key "$code" | grep -A 5 '^So these bytes' | tail -n 4 > right
+"$PROGRAM" key "$code" > key
+rows_after 'So these bytes' > right
 
 expect_told() {
   if [ "$status" != 101 ] || [ "$(cat errors)" != "The program couldn't write its standard output." ]
