@@ -6,7 +6,7 @@
 3. Each answer of a mistake that an exercise claims to test differs from the right one, and from each answer of every other known mistake. A tested combination's answers also differ from those of every other combination that's no larger. So if I make a mistake or a combination that my sheet tests, in either way of working, I'm told of it alone.
 4. I'm told of a single mistake exactly when my bytes are wrong and one of its ways of working gives them. I'm told of a combination exactly when it gives my wrong bytes and nothing with fewer mistakes does.
 5. A new exercise tests every mistake and combination that I asked for.
-6. My answer is marked against the exercise on my sheet, as I wrote it. A code with one character wrong, added or left out is refused, with no exception for older codes. A line that can't be read is refused too, and not guessed at.
+6. My answer is marked against the exercise on my sheet, as I wrote it. A code with one character wrong, added or left out is refused, with no exception for unprefixed codes. A line that can't be read is refused too, and not guessed at.
 7. The worked solution's sentences lead me to the right answer, and a diagnosis cites the rule on my sheet that the mistake breaks.
 8. If I fill in my sheet's grid and check the whole file by the command at its foot, I get the same feedback as for typing those rows.
 9. An answer that was accepted before keeps its feedback, unless it's refused for the heap or calls above its question, for what's on its question or closing line, for a wide gap, or for a row that's one cell short. The only other change is that `without it:` and `rules give:` may take the place of `instead of:`.
@@ -30,7 +30,7 @@
 - A mistake that the exercise doesn't test is still diagnosed if it gives the student's bytes. If several do, all are named.
 - If no single mistake gives the bytes, then of the combinations that do, all with the fewest mistakes are named. A mistake in one first matters at the first step after which the bytes differ from those of the same combination without it, and those two heaps are shown unless their blocks are the same. Its paragraphs go by that step, and then in the name's order.
 - An answer that no mistake or combination gives gets its wrong bytes marked and the worked solution, but no diagnosis.
-- A code that starts with one of R to Z keeps its meaning in later versions, though a seed may not. Any other is refused like any bad code, even one that's copied correctly from the first sheets. Codes ignore case and dashes, and read O as 0, and I or L as 1.
+- A code that starts with one of R to Z keeps its meaning in later versions, though a seed may not. Any other is refused like any bad code, even an unprefixed code that's copied correctly. Codes ignore case and dashes, and read O as 0, and I or L as 1.
 - A code with two characters swapped is refused, unless they're a multiple of 68 apart. A larger slip is a character that's moved, two groups that are swapped, or a stretch that's left out, typed twice or typed backward. The search passes over an exercise if one of those would turn its code into another's, so they're only sure to be refused in a code that `new` prints. Of other miscopyings, such as two wrong characters, fewer than 1 in 1,000 get through.
 - In an answer, an address or a byte is exactly two hex digits, in either case, with or without 0x. Blank lines, the sheet's column headings and anything after # are skipped. Any of Unicode's line breaks ends a line, including CR alone.
 - A gap of more than two spaces or one tab before a byte might stand for bytes that don't change. So its line is refused, unless it starts at 00, 10 or 20 and gives whole rows of 16. A line that's one cell short of a row is refused as that, even if it has a wide gap too.

@@ -137,8 +137,8 @@ Proved about what an exercise tests:
 Proved about a code, taken as the list of numbers that its characters stand for:
 - A code that's printed passes the check for miscopying. It fails if one character is wrong, added
   or left out, or if two neighbors are swapped.
-- A code that doesn't start with one of R to Z never passes. The earliest version's codes don't
-  start that way, so they're refused, even with one of those slips.
+- A code that doesn't start with one of R to Z never passes. So an [unprefixed
+  code](src/codes.stet) is refused, even with one of those slips.
 
 It's proved that a command only exits with 0 or 1 once the system has taken all that it printed. For
 `--help`, that's only tested.

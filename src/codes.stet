@@ -3,6 +3,11 @@
 //
 // Each character is a digit in base 32. The first tells the code's length. Then there's one for
 // each block, until the heap is full, one for each operation, and two check digits.
+//
+// An unprefixed code is one without that first digit, whose check digits are worked out over the
+// rest. Some sheets were handed out with such codes, but they have to stay refused. Nothing in one
+// tells its length, so a 0 that's added or left out at its end can turn it into another exercise's,
+// and the student would be marked against the wrong heap or calls.
 part proofs/codes
 
 import ./allocator { Operation, max_request }
@@ -22,7 +27,7 @@ type Digit = Int where 0 <= it < base
 
 // Check digits can't tell that a character was added or left out: a multiple of the modulus is
 // still one with a 0 after it. So a code starts with one of R to Z, by its length. No block has
-// such a digit, so the first sheets' codes, which start with a block, are all refused.
+// such a digit, so no unprefixed code can pass for one that has it.
 const lowest_length_digit = 24
 
 fn length_digit(length: Size) -> Digit {
@@ -36,7 +41,7 @@ spec fn remainder_of(digits: [Digit]) -> Int {
   (remainder_of(digits[..digits.size - 1]) * 32 + last) % 1021
 }
 
-// Whether these digits are a code as it's printed today. No others are accepted.
+// Whether these digits have the right length digit and check digits. No others are accepted.
 spec fn is_sealed(digits: [Digit]) -> Bool {
   digits.size >= 3 and digits[0] == 24 + (digits.size - 3) % 8 and remainder_of(digits) == 0
 }

@@ -45,8 +45,8 @@ test "codes that were handed out keep their meaning" {
   expect decode(code) == exercise
 }
 
-// Spells a code as the first sheets did, with no digit for its length.
-fn first_spelling(code: Str) -> Text {
+// Returns the same exercise's unprefixed code, which the top of codes.stet describes.
+fn unprefixed(code: Str) -> Text {
   plain = code.replace("-", "")
   contents = plain[1..plain.size - 2]
   var rest = 1
@@ -58,19 +58,19 @@ fn first_spelling(code: Str) -> Text {
   "{contents}{Char(alphabet[check_value / 32])}{Char(alphabet[check_value % 32])}"
 }
 
-test "the first sheets' codes are refused" {
-  expect first_spelling("Y012-FNKA-F") == "012FNK5B"
+test "unprefixed codes are refused" {
+  expect unprefixed("Y012-FNKA-F") == "012FNK5B"
   expect decode(each("012F-NK5B", "ol2fnk5b", "OI2F-NK5B", "-012F-NK5B")) is none
 }
 
-test "no exercise can be read in the first sheets' spelling" (recipe: Recipe) {
-  expect decode(first_spelling(encode(recipe.exercise()))) is none
+test "no exercise can be read from its unprefixed code" (recipe: Recipe) {
+  expect decode(unprefixed(encode(recipe.exercise()))) is none
 }
 
 test "a code with one wrong character, or two swapped, is refused" (recipe: Recipe) {
   set_time_limit(120s)
   printed = encode(recipe.exercise())
-  for code in [printed.replace("-", ""), first_spelling(printed)] {
+  for code in [printed.replace("-", ""), unprefixed(printed)] {
     for at in 0..code.size {
       for character in alphabet.chars {
         typed = "{code[..at]}{character}{code[at + 1..]}"
@@ -90,7 +90,7 @@ test "a code with one wrong character, or two swapped, is refused" (recipe: Reci
 test "a code with a character added or left out is refused" (recipe: Recipe) {
   set_time_limit(120s)
   printed = encode(recipe.exercise())
-  for code in [printed.replace("-", ""), first_spelling(printed)] {
+  for code in [printed.replace("-", ""), unprefixed(printed)] {
     for at in 0..=code.size {
       for character in alphabet.chars {
         expect decode("{code[..at]}{character}{code[at..]}") is none
@@ -102,17 +102,17 @@ test "a code with a character added or left out is refused" (recipe: Recipe) {
 }
 
 test "a 0 at the end doesn't turn a code into another exercise's" {
-  // In the first spelling, each pair's codes differ only by that 0.
+  // Each pair's unprefixed codes differ only by that 0.
   (shorter, longer) = each(
     (example_code, "S450-34Q2-3KQZ"),
     ("S414-1210-2YKR", "T414-1210-2Y32-Q"),
     ("Z634-3063-GP", "R634-3063-XA4"),
     ("R634-3063-XA4", "S634-3063-XDFZ"),
   )
-  expect first_spelling(longer) == "{first_spelling(shorter)}0"
+  expect unprefixed(longer) == "{unprefixed(shorter)}0"
   expect decode(shorter) != decode(longer)
   for code in [shorter, longer] {
-    expect decode(code) is not none and decode(first_spelling(code)) is none
+    expect decode(code) is not none and decode(unprefixed(code)) is none
     expect decode("{code}0") is none and decode(code[..code.size - 1]) is none
   }
 }
@@ -148,7 +148,7 @@ test "a mistyped code is refused" with scenarios {
   with_tool(() => expect_refused("{command} {typed}", bad_code))
 }
 
-test "a first sheet's code is refused, with or without a stray 0" with scenarios {
+test "an unprefixed code is refused, with or without a stray 0" with scenarios {
   command = each("show", "check", "key")
   typed = each("6343-063X-D0", "6343-063X-D", "4503-4Q23-K8")
   answer = "00: 88 __ __ __ __ __ __ 88 88 __ __ 00 00 __ __ 88\n"

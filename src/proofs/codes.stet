@@ -1,8 +1,7 @@
 // Proofs that a code's length and check digits catch each of the small slips.
 part of codes
 
-// Whether these digits could be on a sheet. That includes the first sheets, whose codes had the
-// same check digits, but started with a block.
+// Whether these digits could be on a sheet, as a sealed code or an unprefixed one.
 spec fn is_on_a_sheet(digits: [Digit]) -> Bool {
   is_sealed(digits) or (digits.size >= 3 and digits[0] < 24 and remainder_of(digits) == 0)
 }
