@@ -1,70 +1,116 @@
 # heapquiz
 
-Makes pencil-and-paper exercises on how an allocator splits and merges blocks, and recognizes which
-misunderstandings produced a student's wrong bytes.
+heapquiz is a command for a tutor who teaches how an allocator splits and merges blocks. It makes
+fresh pencil-and-paper exercises, marks the answers, and recognizes which misunderstandings produced
+a student's wrong bytes.
 
 An exercise is a 48-byte heap with a size tag at both ends of each block, and a few calls of malloc
-and free. Here are a [sheet](test/expected/sheet.txt), the [feedback](test/expected/feedback.txt) on
-a wrong answer to it, each mistake's [diagnosis](test/expected/diagnoses.txt), and the tutor's
+and free. The student works out which bytes end up different. You can look at a
+[sheet](test/expected/sheet.txt), the [feedback](test/expected/feedback.txt) on a wrong answer to
+it, each mistake's [diagnosis](test/expected/diagnoses.txt), and the tutor's
 [key](test/expected/key.txt).
 
-## Running it
+## Making a sheet and marking it
 
-Build it with `stet build -o tmp/heapquiz`, and put that on your PATH.
+Build the command from the top of this project, and put it on your PATH:
 
-    heapquiz new                             # a fresh sheet that tests all ten mistakes
-    heapquiz new -t no-padding -t no-merge   # a shorter one for these two
-    heapquiz new -t no-padding+stale-tags    # one for these two made together
-    heapquiz new --seed 7                    # the same sheet each time
-    heapquiz mistakes                        # the mistakes' names
-    heapquiz show R450-34Q2-3GC              # a sheet again, by the code at its top
-    heapquiz key R450-34Q2-3GC               # the solution, and each tested mistake's answers
-    heapquiz key R450-34Q2-3GC -t best-fit   # the same, for just the ones that are named
+    stet build -o tmp/heapquiz
+    export PATH="$PWD/tmp:$PATH"
 
-The code holds the whole exercise, so nothing is saved. `heapquiz check CODE FILE` marks an answer,
-and reads standard input if there's no FILE:
+Make a sheet. Leave out `--seed 7` to get a fresh exercise each time.
 
-    heapquiz check R450-34Q2-3GC <<END
-    00: 88 __ __ __  __ __ __ 88  88 __ __ 00  00 __ __ 88
-    10: 08
-    17: 08   # its footer
-    END
+    heapquiz new --seed 7 > tmp/sheet.txt
 
-Each line is an address and the bytes from there on, in hex. A byte hasn't changed if it's `__`, or
-if no line reaches it. That answer comes back with its wrong bytes marked, a worked solution, and
-this:
+Hand that file out. A student types over the `__` in its last grid, and sends the whole file back.
+These lines stand in for Ada, who forgets to pad her blocks:
+
+    sed -e '/^ *00:  __/s/:.*/:  86 __ __ __  __ 86 8D __  __ __ __ 00  00 __ __ 00/' \
+        -e '/^ *10:  __/s/:.*/:  00 __ 8D 05  __ __ __ 05  __ __ __ __  __ __ __ __/' \
+        tmp/sheet.txt > tmp/ada.txt
+
+Mark what comes back by running the command at the foot of the sheet, followed by the file's name:
+
+    heapquiz check S412-1163-QAED tmp/ada.txt
+
+That prints Ada's heap with its wrong bytes marked, this diagnosis, and a worked solution:
 
     Diagnosis: an allocator with this mistake gives exactly your bytes.
 
-    no-merge-next: skips the merge with the next block
-      That first matters at step 1, free(0x0D).
-        It gives:   [24 free][4 free][8 used][12 free]
-        instead of: [28 free][8 used][12 free]
-      Rule 7: the header just after a block says whether the next one is free.
+    no-padding: forgets to pad a block's size
+      That first matters at step 1, malloc(4).
+        It gives:   [6 used][6 free][4 used][8 free][4 used][4 used][16 free]
+        instead of: [8 used][4 free][4 used][8 free][4 used][4 used][16 free]
+      Rule 3: add the tags, and then pad up to a multiple of 4.
+
+The code `S412-1163-QAED` holds the whole exercise, so heapquiz saves nothing, and you don't have to
+keep a copy of the sheet.
+
+## Other commands
+
+    heapquiz mistakes                         # list the ten mistakes by name
+    heapquiz new                              # make a sheet that tests all ten
+    heapquiz new -t no-padding -t no-merge    # make a shorter one that tests each of these two
+    heapquiz new -t no-padding+stale-tags     # make one that tests these two made together
+    heapquiz show S412-1163-QAED              # print a sheet again
+    heapquiz key S412-1163-QAED               # print the solution, and tested mistakes' answers
+    heapquiz key S412-1163-QAED -t best-fit   # do the same for just the mistakes that are named
+
+`check` exits with 0 for a right answer, and 1 for a wrong one. Any command exits with 2 if it
+refuses something, such as a code or an answer that it can't read. It exits with 101 and a message
+if its output is closed or the disk is full. If the reader of a pipe has gone, as with `| head`, it
+ends quietly, which a shell shows as 141.
+
+## What a diagnosis can tell you
+
+**One mistake can hide another, so a diagnosis is the simplest explanation, and may not be what the
+student did.** If several explanations are as simple, the exercise can't tell them apart, and all of
+them are named.
+
+A combination is two or more mistakes, joined by `+` in any order. It has at most one of the four
+about a block's size, and at most one of the three `no-merge` ones. If no single mistake gives an
+answer's bytes, `check` names the combinations with the fewest mistakes that do, and shows where
+each of their mistakes first matters. If the other mistakes would still spoil that step's blocks, it
+shows those as `without it:`, and then the right ones:
+
+    It gives:   [5 used][19 free][4 free][8 used][12 free]
+    without it: [8 used][16 free][4 free][8 used][12 free]
+    rules give: [8 used][20 free][8 used][12 free]
+
+A sheet tests a combination when each of its answers differs from the right one, and from those of
+every single mistake and every other combination that's no larger. `new` only makes sure of that
+for the ones that you ask for. `key` only [lists them](test/expected/key-together.txt) if you name
+them with `-t`, and refuses if the sheet doesn't test one. `no-merge` always hides `stale-tags`, and
+`no-split` always hides `no-padding`, so `-t` refuses a name that has either pair.
+
+`stale-tags` can have two answers, since three blocks can be merged in turn or in one go. Either is
+diagnosed, and the key shows both. **An answer that mixes the two ways isn't diagnosed.**
+
+## How an answer is read
+
+### Rows
+
+An answer can be just its rows, and `check` reads standard input if you name no file:
+
+    heapquiz check S412-1163-QAED <<END
+    00: 88 __ __ __  __ __ __ 88  90 __ __ 00  00 __ __ 00
+    10: 00
+    17: 90   # its footer
+    END
+
+Each line is an address and the bytes from there on, in hex. A byte hasn't changed if it's `__`, or
+if no line reaches it. Blank lines and `#` comments can go anywhere.
 
 A line that starts at 00, 10 or 20 and has exactly 15 cells is refused as one cell short of a row,
 in a sheet or in rows alone, since deleting a `__` shifts the bytes after it. Other short lines are
 read as they stand, so **not every lost `__` is caught.** A wide gap is refused too, unless its line
 starts at 00, 10 or 20 and gives whole rows.
 
-`stale-tags` can have two answers, since three blocks can be merged in turn or in one go. Either is
-diagnosed, and the key shows both. An answer that mixes the two ways isn't diagnosed.
+### A whole sheet
 
-`check` exits with 0 for a right answer, 1 for a wrong one, and 2 if it can't read the code or the
-answer. Any command exits with 101 and a message if its output is closed or the disk is full. If the
-reader of a pipe has gone, as with `| head`, it ends quietly, which a shell shows as 141.
-
-## Handing in a whole sheet
-
-A student can type over the `__` in the sheet's last grid, and send the file back as it is:
-
-    heapquiz show R450-34Q2-3GC > ada.txt    # Ada fills this in
-    heapquiz check R450-34Q2-3GC ada.txt     # the command at its foot, and the file
-
-An answer is a whole sheet if it begins with `HEAP EXERCISE`. Blank lines and `#` comments can go
-anywhere, so a name can go on top as `# Ada`. The answer is the rows below `Which bytes end up
-different?`, and the feedback is that for those rows alone. Short lines such as `17: 08` may replace
-the grid, and the closing line may be missing. A sheet that comes back untouched is marked wrong.
+An answer is a whole sheet if it begins with `HEAP EXERCISE`, apart from blank lines and comments,
+so a name can go on top as `# Ada`. The answer is the rows below `Which bytes end up different?`,
+and the feedback is that for those rows alone. Short lines such as `17: 90` may replace the grid,
+and the closing line may be missing. A sheet that comes back untouched is marked wrong.
 
 A sheet is refused if it has no `Which bytes` line or no rows below it, or if the code at its top
 isn't the one that `check` was given. A line's number in a refusal counts from the top of the file.
@@ -81,27 +127,6 @@ so the sheet is marked whatever they say.
 The question may be cut short after its `?`, and the closing line after `To have it marked`. Apart
 from spacing and comments, anything else on either is refused, such as a row or another code.
 
-## Mistakes made together
-
-A combination is two or more mistakes, joined by `+` in any order. It has at most one of the four
-about a block's size, and at most one of the three `no-merge` ones. If no single mistake gives an
-answer's bytes, `check` names the combinations with the fewest mistakes that do, and shows where
-each of their mistakes first matters. If the other mistakes would still spoil that step's blocks, it
-shows those as `without it:`, and then the right ones:
-
-    It gives:   [5 used][19 free][4 free][8 used][12 free]
-    without it: [8 used][16 free][4 free][8 used][12 free]
-    rules give: [8 used][20 free][8 used][12 free]
-
-**One mistake can hide another, so a diagnosis is the simplest explanation, and may not be what the
-student did.** `no-merge` always hides `stale-tags`, and `no-split` always hides `no-padding`, so
-`-t` refuses a name that has either pair.
-
-A sheet tests a combination when each of its answers differs from the right one, and from those of
-every single mistake and every other combination that's no larger. `new` only makes sure of that
-for the ones that you ask for. `key` only [lists them](test/expected/key-together.txt) if you name
-them with `-t`, and refuses if the sheet doesn't test one. Every refusal exits with 2.
-
 ## What's proved, and what's tested
 
 The proofs are about what heapquiz works out, between reading its input and printing. **That it
@@ -112,12 +137,13 @@ In the proofs, "the rules" are [src/rules.stet](src/rules.stet), which restates 
 and the mistakes. That it means the same as their English isn't proved. Where `stale-tags` gives two
 answers, everything below covers both.
 
-Proved of the right allocator, all ten mistaken ones and every combination, on every exercise:
+These are proved of the right allocator, all ten mistaken ones and every combination, on every
+exercise:
 - Each malloc or free ends without a crash, and leaves exactly the bytes that the rules give.
 - After it, blocks still fill the heap, each with the same tag at both ends. Every block that was
   in use, and wasn't the one freed, is still in its place and in use.
 
-Proved about marking:
+These are proved about marking:
 - An answer is marked right exactly when its bytes are the ones that the rules give.
 - A wrong answer's diagnosis has every single mistake that gives its bytes, and no other. It has a
   combination exactly when that gives the bytes and nothing with fewer mistakes does.
@@ -127,14 +153,14 @@ Proved about marking:
   due, in order, with the heap or the calls left out whole if at all. Finding them, and writing out
   the ones that are due, is only tested.
 
-Proved about what an exercise tests:
+These are proved about what an exercise tests:
 - A mistake or a combination counts as tested exactly when it gives a wrong answer that no other
   gives, leaving aside combinations with more mistakes.
 - A student who makes just that mistake or combination is diagnosed with it alone.
 - `key -t` refuses exactly when the exercise doesn't test something that you named. Otherwise it
   picks just what you named to list.
 
-Proved about a code, taken as the list of numbers that its characters stand for:
+These are proved about a code, taken as the list of numbers that its characters stand for:
 - A code that's printed passes the check for miscopying. It fails if one character is wrong, added
   or left out, or if two neighbors are swapped.
 - A code that doesn't start with one of R to Z never passes. So an [unprefixed
@@ -153,27 +179,29 @@ these checks:
 - Every malloc finds room and the heap ends up changed, by the rules and under each of those.
 - Its code passes a trial of larger slips. It mustn't become another exercise's if a character is
   moved, two groups are swapped, or a stretch is left out, typed twice or typed backward. That the
-  trial catches all of those is only tested. **This covers only the codes that `new` prints now.**
+  trial catches all of those is only tested. **This covers only the codes that `new` prints.**
   Other codes are accepted without it.
 
-Only tested:
-- That `new` finds an exercise. Its search is random, so a shorter one might exist. Each of the 115
+These are only tested:
+- `new` finds an exercise. Its search is random, so a shorter one might exist. Each of the 115
   combinations that `-t` accepts is tested alone, with one seed. A full search draws about 30
   exercises that suit even the rarest, so it's very unlikely to give up on one alone. It may well
   give up if you ask for several combinations at once.
-- The order of lists and of a diagnosis's paragraphs.
-- That `no-merge` always hides `stale-tags`, and `no-split` always hides `no-padding`.
-- That the allocators, and so rules.stet, agree with a separate model: the right one for every
+- Lists and a diagnosis's paragraphs are in the right order.
+- `no-merge` always hides `stale-tags`, and `no-split` always hides `no-padding`.
+- The allocators, and so rules.stet, agree with a separate model. The right one is tried for every
   operation on all 75,025 possible starting heaps, and the mistaken ones on generated exercises.
-- The worked solution, the key and the feedback, against that model on generated exercises. Writing
-  the bytes that the solution's sentences name gives the answer, and skipping those that clear tags
-  is diagnosed as `stale-tags`.
-- That the blocks after `instead of:` or `rules give:` are the worked solution's for that step.
-- That each mistake's advice cites the rule that it breaks, and says what that rule says.
-- That a code gives back its exercise, and is refused if any two characters are swapped. That holds
-  for codes of up to 68 characters, and a new one has at most 19.
-- That a sheet gives all that its answer depends on.
-- That a whole sheet gets the feedback for its rows alone, and is refused if the code at its top is
-  another exercise's, if its heap or calls were edited, or if something was typed on its question or
-  closing line.
-- The exit codes 0, 1 and 2, and that lost output gives 101 and a message.
+- The worked solution, the key and the feedback agree with that model on generated exercises.
+  Writing the bytes that the solution's sentences name gives the answer, and skipping those that
+  clear tags is diagnosed as `stale-tags`.
+- The blocks after `instead of:` or `rules give:` are the worked solution's for that step.
+- Each mistake's advice cites the rule that it breaks, and says what that rule says.
+- A code gives back its exercise, and is refused if any two characters are swapped. That holds for
+  codes of up to 68 characters, and a new one has at most 19.
+- A sheet gives all that its answer depends on.
+- A whole sheet gets the feedback for its rows alone. It's refused if the code at its top is another
+  exercise's, if its heap or calls were edited in a way that's compared, or if something was typed
+  on its question or closing line.
+- The exit codes are 0, 1 and 2 as described, and lost output gives 101 and a message.
+
+To check all of this, run `stet prove --thorough`, and then `stet test --thorough --scripts`.
