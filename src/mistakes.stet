@@ -72,6 +72,7 @@ pub fn MistakeSet.without(self, mistake: Mistake) -> MistakeSet {
   }
 }
 
+// Only the tests call this. It stays here so that its claim is proved.
 pub fn Mistake.alone(self) -> MistakeSet {
   claim every other: Mistake { result.has(other) == (other == self) }
 
